@@ -1,0 +1,221 @@
+// The price of one product for one customer, on one day and for one quantity.
+
+import ./money { Price }
+import ./offers { Offer, keeps_order }
+
+// Kinds of offer that may be used together: at most one of each, in this order.
+pub data Combination { kinds: List<Text> }
+
+// All that decides what one customer pays for one product.
+pub data Terms { list_price: Price, offers: List<Offer>, combinations: [Combination] }
+
+// A price for a case, and the offers that lead to it from the list price.
+pub data Quote { price: Price, used: List<Offer> }
+
+// The spec functions that follow are the pricing rules.
+
+// Each offer works on the price that the one before it left.
+pub spec fn price_after(list_price: Price, used: [Offer]) -> Price {
+  last = used.last() else return list_price
+  last.effect.applied_to(price_after(list_price, used[..used.size - 1]))
+}
+
+// Whether the offers have these kinds, in this order, though any of the kinds may be left out.
+pub spec fn follows(used: [Offer], kinds: [Text]) -> Bool {
+  offer = used.last() else return true
+  kind = kinds.last() else return false
+  earlier = kinds[..kinds.size - 1]
+  follows(used, earlier) or (offer.kind == kind and follows(used[..used.size - 1], earlier))
+}
+
+pub spec fn Terms.are_in_force(self, day: Int, cases: Int, used: [Offer]) -> Bool {
+  every offer in used { @offers.has(offer) and offer.is_in_force(day, cases) }
+}
+
+// An offer that's in force may be used alone. Several need a combination that allows them.
+pub spec fn Terms.allows(self, day: Int, cases: Int, used: [Offer]) -> Bool {
+  @are_in_force(day, cases, used)
+    and (used.size <= 1 or any combination in @combinations { follows(used, combination.kinds) })
+}
+
+pub spec fn Terms.is_lowest(self, day: Int, cases: Int, price: Price) -> Bool {
+  every used: List<Offer> {
+    if @allows(day, cases, used) { price <= price_after(@list_price, used) }
+  }
+}
+
+// The price is the lowest that any allowed choice of offers leads to.
+pub spec fn Terms.gives(self, day: Int, cases: Int, price: Price) -> Bool {
+  opaque
+  @is_lowest(day, cases, price) and any used: List<Offer> {
+    @allows(day, cases, used) and price == price_after(@list_price, used)
+  }
+}
+
+// Uses whichever offer in force lowers the price most, if any does, and the first in a tie. With a
+// `kind`, it only looks at offers of that kind.
+fn Quote.use_best(edit self, offers: [Offer], day: Int, cases: Int, kind: Str?) {
+  claim @price <= old @price
+  claim every offer in offers {
+    if is_eligible(offer, day, cases, kind) { @price <= offer.effect.applied_to(old @price) }
+  }
+
+  claim self == old self or any offer in offers {
+    is_eligible(offer, day, cases, kind)
+      and @used == old @used + [offer]
+      and @price == offer.effect.applied_to(old @price)
+  }
+
+  var best: Int? = none, lowest = @price
+  for at, offer in offers {
+    invariant lowest <= @price
+    invariant every seen in offers[..at] {
+      if is_eligible(seen, day, cases, kind) { lowest <= seen.effect.applied_to(@price) }
+    }
+
+    invariant if best is some(found) {
+      0 <= found < at
+        and is_eligible(offers[found], day, cases, kind)
+        and lowest == offers[found].effect.applied_to(@price)
+    } else {
+      lowest == @price
+    }
+
+    if not is_eligible(offer, day, cases, kind) { continue }
+    price = offer.effect.applied_to(@price)
+    if price < lowest {
+      best = at
+      lowest = price
+    }
+  }
+
+  if best is some(at) {
+    @used.push(offers[at])
+    @price = lowest
+  }
+}
+
+fn is_eligible(offer: Offer, day: Int, cases: Int, kind: Str?) -> Bool {
+  offer.is_in_force(day, cases) and (kind is not some(wanted) or offer.kind == wanted)
+}
+
+// The best offer of each kind can be chosen in turn, since starting from a lower price never makes
+// a later offer end at a higher one.
+fn Terms.combined(self, day: Int, cases: Int, kinds: [Text]) -> Quote {
+  claim @are_in_force(day, cases, result.used) and follows(result.used, kinds)
+  claim result.price == price_after(@list_price, result.used)
+  claim @is_lowest_for(day, cases, kinds, result.price)
+
+  var quote = Quote { price: @list_price, used: [] }
+  for at, kind in kinds {
+    invariant @are_in_force(day, cases, quote.used) and follows(quote.used, kinds[..at])
+    invariant quote.price == price_after(@list_price, quote.used)
+    invariant @is_lowest_for(day, cases, kinds[..at], quote.price)
+
+    spec before = quote.price
+    quote.use_best(@offers, day, cases, kind)
+    prove every used: List<Offer> {
+      if @are_in_force(day, cases, used) and follows(used, kinds[..at + 1]) {
+        quote.price <= price_after(@list_price, used)
+      }
+    } by {
+      one_more_kind(self, day, cases, kinds[..at], kind, before, quote.price, used)
+    }
+  }
+
+  quote
+}
+
+spec fn Terms.is_lowest_for(self, day: Int, cases: Int, kinds: [Text], price: Price) -> Bool {
+  every used: List<Offer> {
+    if @are_in_force(day, cases, used) and follows(used, kinds) {
+      price <= price_after(@list_price, used)
+    }
+  }
+}
+
+proof fn one_more_kind(
+  terms: Terms,
+  day: Int,
+  cases: Int,
+  kinds: [Text],
+  kind: Text,
+  before: Price,
+  after: Price,
+  used: List<Offer>,
+) {
+  require terms.is_lowest_for(day, cases, kinds, before), after <= before
+  require every offer in terms.offers {
+    if is_eligible(offer, day, cases, kind) { after <= offer.effect.applied_to(before) }
+  }
+
+  require terms.are_in_force(day, cases, used), follows(used, kinds + [kind])
+  claim after <= price_after(terms.list_price, used)
+
+  if not follows(used, kinds) and used.last() is some(last) {
+    earlier: List<Offer> = used[..used.size - 1]
+    prove follows(earlier, kinds) and terms.are_in_force(day, cases, earlier)
+    prove before <= price_after(terms.list_price, earlier)
+    keeps_order(last.effect, before, price_after(terms.list_price, earlier))
+  }
+}
+
+// If several choices give the lowest price, a single offer wins, and then the first combination.
+pub fn Terms.quote(self, day: Int, cases: Int) -> Quote {
+  claim @gives(day, cases, result.price)
+  claim @allows(day, cases, result.used) and result.price == price_after(@list_price, result.used)
+
+  var best = Quote { price: @list_price, used: [] }
+  best.use_best(@offers, day, cases, none)
+  spec single = best.price
+  for at, combination in @combinations {
+    invariant best.price <= single
+    invariant @allows(day, cases, best.used) and best.price == price_after(@list_price, best.used)
+    invariant every seen in @combinations[..at] {
+      @is_lowest_for(day, cases, seen.kinds, best.price)
+    }
+
+    quote = @combined(day, cases, combination.kinds)
+    if quote.price < best.price { best = quote }
+  }
+
+  prove @is_lowest(day, cases, best.price)
+  best
+}
+
+// Whatever else is on offer, nobody pays more than the list price or a price that they've agreed.
+pub proof fn agreed_price_is_honored(
+  terms: Terms,
+  day: Int,
+  cases: Int,
+  price: Price,
+  agreed: Offer,
+) {
+  require terms.gives(day, cases, price)
+  claim 0 <= price <= terms.list_price
+  claim if terms.offers.has(agreed) and agreed.effect is :fixed_price(fixed) {
+    if agreed.days.first <= day <= agreed.days.last and cases >= agreed.min_cases { price <= fixed }
+  }
+
+  prove terms.allows(day, cases, [])
+
+  if terms.offers.has(agreed) and agreed.is_in_force(day, cases) {
+    prove terms.allows(day, cases, [agreed])
+  }
+}
+
+pub proof fn more_never_costs_more(
+  terms: Terms,
+  day: Int,
+  fewer: Int,
+  more: Int,
+  a: Price,
+  b: Price,
+) {
+  require fewer <= more, terms.gives(day, fewer, a), terms.gives(day, more, b)
+  claim b <= a
+
+  prove every used: List<Offer> {
+    if terms.allows(day, fewer, used) { terms.allows(day, more, used) }
+  }
+}
