@@ -2,6 +2,7 @@
 
 import ./money { Price }
 import ./offers { Offer, keeps_order }
+import ./spans { Span }
 
 // Kinds of offer that may be used together: at most one of each, in this order.
 pub data Combination { kinds: List<Text> }
@@ -181,6 +182,61 @@ pub fn Terms.quote(self, day: Int, cases: Int) -> Quote {
 
   prove @is_lowest(day, cases, best.price)
   best
+}
+
+// Splits the days wherever an offer starts or ends.
+pub fn Terms.steady_days(self, days: Span) -> List<Span> {
+  claim days.is_split_into(result)
+  claim every piece in result {
+    every offer in @offers {
+      every day: Int {
+        if piece.has(day) { offer.days.has(day) == offer.days.has(piece.first) }
+      }
+    }
+  }
+
+  days.split(@offers.map(offer => offer.days.first) + @offers.map(offer => offer.days.last + 1))
+}
+
+// Splits the quantities at the minimum of each of that day's offers.
+pub fn Terms.steady_quantities(self, day: Int, quantities: Span) -> List<Span> {
+  claim quantities.is_split_into(result)
+  claim every piece in result {
+    every offer in @offers {
+      if offer.days.has(day) { not (piece.first < offer.min_cases <= piece.last) }
+    }
+  }
+
+  var minimums = List<Int>()
+  for at, offer in @offers {
+    invariant every seen in @offers[..at] {
+      if seen.days.has(day) { minimums.has(seen.min_cases) }
+    }
+
+    if offer.days.has(day) { minimums.push(offer.min_cases) }
+  }
+
+  quantities.split(minimums)
+}
+
+pub proof fn same_offers_same_price(
+  terms: Terms,
+  day: Int,
+  cases: Int,
+  other_day: Int,
+  other_cases: Int,
+  price: Price,
+) {
+  require terms.gives(day, cases, price)
+  require every offer in terms.offers {
+    offer.is_in_force(day, cases) == offer.is_in_force(other_day, other_cases)
+  }
+
+  claim terms.gives(other_day, other_cases, price)
+
+  prove every used: List<Offer> {
+    terms.allows(day, cases, used) == terms.allows(other_day, other_cases, used)
+  }
 }
 
 // Whatever else is on offer, nobody pays more than the list price or a price that they've agreed.

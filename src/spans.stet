@@ -1,6 +1,68 @@
-// Ranges of days or of quantities.
+// Ranges of days or of quantities, and lists of them that cover a larger range.
 
 // Both ends are included.
 pub data Span { first: Int, last: Int } where first <= last
 
 pub fn Span.has(self, point: Int) -> Bool { @first <= point <= @last }
+
+// A value that holds throughout a span.
+pub data Run<T> { span: Span, value: T }
+
+// Whether the runs go from `first` to `last` in order, with no gap and no overlap.
+pub spec fn tile<T>(runs: [Run<T>], first: Int, last: Int) -> Bool {
+  if runs.size == 0 { return last == first - 1 }
+  runs[0].span.first == first
+    and runs[runs.size - 1].span.last == last
+    and every at in 1..runs.size { runs[at].span.first == runs[at - 1].span.last + 1 }
+}
+
+pub spec fn are_merged<T: Equal>(runs: [Run<T>]) -> Bool {
+  every at in 1..runs.size { runs[at - 1].value != runs[at].value }
+}
+
+// Adds the run that comes next, or lengthens the last one if it has the same value.
+pub inline fn add_run<T: Equal>(edit runs: List<Run<T>>, span: Span, take value: T) {
+  if edit runs.last() is some(previous) and previous.value == value {
+    previous.span = Span { first: previous.span.first, last: span.last }
+  } else {
+    runs.push(Run { span, value })
+  }
+}
+
+pub spec fn Span.is_split_into(self, pieces: [Span]) -> Bool {
+  pieces.size > 0
+    and pieces[0].first == @first
+    and pieces[pieces.size - 1].last == @last
+    and every at in 1..pieces.size { pieces[at].first == pieces[at - 1].last + 1 }
+}
+
+// Starts a new piece at each cut that's inside the span.
+pub fn Span.split(self, cuts: [Int]) -> List<Span> {
+  claim @is_split_into(result)
+  claim every piece in result {
+    every cut in cuts { not (piece.first < cut <= piece.last) }
+  }
+
+  var pieces = List<Span>(), start = @first
+  in_order = cuts.sorted()
+  for at, cut in in_order {
+    invariant every seen in in_order[..at] { seen <= start or seen > @last }
+    invariant every later in in_order[at..] { pieces.size == 0 or start <= later }
+    invariant every piece in pieces { piece.last < start }
+    invariant every piece in pieces {
+      every other in in_order { not (piece.first < other <= piece.last) }
+    }
+
+    if start < cut <= @last {
+      pieces.push(Span { first: start, last: cut - 1 })
+      start = cut
+    }
+  }
+
+  pieces.push(Span { first: start, last: @last })
+  pieces
+}
+
+expect Span { first: 1, last: 9 }.split([9, 4, 10, 1, 4, -3])
+    .map(piece => (piece.first, piece.last))
+  == [(1, 3), (4, 8), (9, 9)]

@@ -1,0 +1,98 @@
+// Finds the quantities and dates at which a price really changes.
+
+import ./money { Price }
+import ./pricing { Terms }
+import ./spans { Run, Span, add_run, are_merged, tile }
+
+// The last step of every ladder ends here, which a book prints as "or more".
+pub const no_limit = Int.max_value()
+pub const any_quantity = Span { first: 1, last: no_limit }
+
+// A price, and the numbers of cases that it's for.
+pub type Step = Run<Price>
+
+// Steps, and the days that they're for.
+pub type Period = Run<List<Step>>
+
+pub spec fn are_right(steps: [Step], terms: Terms, day: Int) -> Bool {
+  every step in steps {
+    every cases: Int {
+      if step.span.has(cases) { terms.gives(day, cases, step.value) }
+    }
+  }
+}
+
+fn steps_on(terms: Terms, day: Int) -> List<Step> {
+  claim are_right(result, terms, day)
+  claim tile(result, 1, no_limit) and are_merged(result)
+
+  var steps = List<Step>()
+  pieces = terms.steady_quantities(day, any_quantity)
+  for at, piece in pieces {
+    invariant are_right(steps, terms, day)
+    invariant tile(steps, 1, if at == 0 { 0 } else { pieces[at - 1].last }) and are_merged(steps)
+
+    price = terms.quote(day, piece.first).price
+    prove every cases: Int {
+      if piece.has(cases) { terms.gives(day, cases, price) }
+    } by {
+      pricing.same_offers_same_price(terms, day, piece.first, day, cases, price)
+    }
+
+    add_run(edit steps, piece, price)
+  }
+
+  steps
+}
+
+pub fn ladder(terms: Terms, days: Span) -> List<Period> {
+  claim every period in result {
+    every day: Int {
+      if period.span.has(day) { are_right(period.value, terms, day) }
+    }
+  }
+
+  claim tile(result, days.first, days.last) and are_merged(result)
+  claim every period in result { tile(period.value, 1, no_limit) and are_merged(period.value) }
+
+  var periods = List<Period>()
+  pieces = terms.steady_days(days)
+  for at, piece in pieces {
+    invariant every period in periods {
+      every day: Int {
+        if period.span.has(day) { are_right(period.value, terms, day) }
+      }
+    }
+
+    invariant tile(periods, days.first, if at == 0 { days.first - 1 } else { pieces[at - 1].last })
+    invariant are_merged(periods)
+    invariant every period in periods {
+      tile(period.value, 1, no_limit) and are_merged(period.value)
+    }
+
+    steps = steps_on(terms, piece.first)
+    prove every day: Int {
+      if piece.has(day) { are_right(steps, terms, day) }
+    } by {
+      same_offers_same_steps(terms, piece.first, day, steps)
+    }
+
+    add_run(edit periods, piece, steps)
+  }
+
+  periods
+}
+
+proof fn same_offers_same_steps(terms: Terms, day: Int, other_day: Int, steps: [Step]) {
+  require are_right(steps, terms, day)
+  require every offer in terms.offers { offer.days.has(day) == offer.days.has(other_day) }
+  claim are_right(steps, terms, other_day)
+
+  prove every step in steps {
+    every cases: Int {
+      if step.span.has(cases) { terms.gives(other_day, cases, step.value) }
+    }
+  } by {
+    pricing.same_offers_same_price(terms, day, cases, other_day, cases, step.value)
+  }
+}
