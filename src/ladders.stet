@@ -45,15 +45,19 @@ fn steps_on(terms: Terms, day: Int) -> List<Step> {
   steps
 }
 
-pub fn ladder(terms: Terms, days: Span) -> List<Period> {
-  claim every period in result {
-    every day: Int {
+// Each day and quantity has one price, which is the one that the rules give, and no two neighbors
+// could be merged.
+pub spec fn is_ladder(periods: [Period], terms: Terms, days: Span) -> Bool {
+  opaque
+  tile(periods, days.first, days.last) and are_merged(periods) and every period in periods {
+    tile(period.value, 1, no_limit) and are_merged(period.value) and every day: Int {
       if period.span.has(day) { are_right(period.value, terms, day) }
     }
   }
+}
 
-  claim tile(result, days.first, days.last) and are_merged(result)
-  claim every period in result { tile(period.value, 1, no_limit) and are_merged(period.value) }
+pub fn ladder(terms: Terms, days: Span) -> List<Period> {
+  claim is_ladder(result, terms, days)
 
   var periods = List<Period>()
   pieces = terms.steady_days(days)
