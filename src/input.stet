@@ -1,0 +1,223 @@
+// Turns the wholesaler's five CSV files into a Wholesaler. Every name that one file uses has to be
+// found in another, since a misspelled one would silently cost a customer their discount.
+
+import time
+import ./money { Price }
+import ./offers { Effect }
+import ./pricing { Combination }
+import ./sheets { BadRow, BadSheet, Layout, Row }
+import ./spans { Span }
+import ./wholesaler { Audience, Customer, Deal, Minimum, Product, Scope, Wholesaler }
+
+const deal_columns: List<Text> = [
+  "customer", "group", "product", "category", "price", "percent_off", "amount_off", "min_cases",
+  "min_units", "from", "to",
+]
+
+const catalog_layout = Layout {
+  file: "catalog.csv",
+  required: ["product", "name", "case_size", "cost", "list_price"],
+  optional: ["category"],
+}
+
+const customers_layout = Layout {
+  file: "customers.csv",
+  required: ["customer", "name"],
+  optional: ["groups"],
+}
+
+const contracts_layout = Layout { file: "contracts.csv", required: ["id"], optional: deal_columns }
+
+const discounts_layout = Layout {
+  file: "discounts.csv",
+  required: ["id", "kind"],
+  optional: deal_columns,
+}
+
+const combinations_layout = Layout { file: "combinations.csv", required: ["kinds"], optional: [] }
+
+const contract_kind = "contract"
+
+// A deal for everyone or everything has to say so, so that a cell left blank can't widen it.
+const every_customer = "everyone"
+const every_product = "everything"
+
+// A deal with no dates runs for the whole calendar.
+const earliest_day = time.Date { year: 0, month: 1, day: 1 }.day_number()
+const latest_day = time.Date { year: 9999, month: 12, day: 31 }.day_number()
+
+// `contents` gives the text of the file with that name. Stops at the first file that has problems,
+// since they would cause false ones in those that refer to it.
+pub fn read<E>(contents: fn(Str) -> Text fails E) -> Wholesaler {
+  (products, costs) = read_catalog(contents(catalog_layout.file))
+  customers = read_customers(contents(customers_layout.file))
+  combinations = read_combinations(contents(combinations_layout.file))
+  names = Names.new(products, customers, combinations)
+
+  var deals = List<Deal>()
+  contracts_layout.each_row(contents(contracts_layout.file), row => {
+    deals.push(names.deal(row, contract_kind))
+  })
+
+  discounts_layout.each_row(contents(discounts_layout.file), row => {
+    deals.push(names.deal(row, names.kind(row)))
+  })
+
+  names.check_kinds_are_used(deals)
+  Wholesaler { products, costs, customers, deals, combinations }
+}
+
+fn read_catalog(text: Str) -> (List<Product>, Map<Text, Price>) {
+  var products = List<Product>(), costs = Map<Text, Price>()
+  catalog_layout.each_row(text, row => {
+    product = Product {
+      code: row.text("product"),
+      name: row.text("name"),
+      category: row.get("category"),
+      case_size: row.count("case_size"),
+      list_price: row.positive_amount("list_price"),
+    }
+
+    if costs.has(product.code) { fail row.refusal("product", "is listed twice") }
+    if product.category == every_product {
+      fail row.refusal("category", "is reserved for deals on the whole catalog")
+    }
+
+    costs[product.code] = row.amount("cost")
+    products.push(product)
+  })
+
+  (products, costs)
+}
+
+// An id names the customer's files, and some disks ignore case, where two ids that only differ in
+// it would share a book.
+fn read_customers(text: Str) -> List<Customer> {
+  var customers = List<Customer>(), file_names = Set<Text>()
+  customers_layout.each_row(text, row => {
+    id = row.text("customer")
+    if not id.bytes.all(byte => byte.is_letter() or byte.is_digit() or byte is '-' | '_') {
+      fail row.refusal("customer", "may only have the letters A to Z, digits, - and _")
+    }
+
+    if file_names.has(id.lower_ascii()) {
+      fail row.refusal("customer", "is listed twice, ignoring case")
+    }
+
+    file_names.add(id.lower_ascii())
+    groups = (row.get("groups") else "").split(';').map(group => Text(group.trim()))
+    customers.push(Customer {
+      id,
+      name: row.text("name"),
+      groups: groups.filter(group => group != ""),
+    })
+  })
+
+  customers
+}
+
+fn read_combinations(text: Str) -> List<Combination> {
+  var combinations = List<Combination>()
+  combinations_layout.each_row(text, row => {
+    kinds = row.text("kinds").split('+').map(kind => Text(kind.trim()))
+    if kinds.has("") {
+      fail row.refusal("kinds", "needs a kind on each side of a +")
+    }
+
+    if Set.of(kinds).size < kinds.size { fail row.refusal("kinds", "has the same kind twice") }
+    combinations.push(Combination { kinds })
+  })
+
+  combinations
+}
+
+// What a deal may refer to.
+type Names { audiences: Set<Audience>, scopes: Set<Scope>, kinds: Set<Text> }
+
+fn Names.new(products: [Product], customers: [Customer], combinations: [Combination]) -> Names {
+  var names = Names { audiences: Set(), scopes: Set(), kinds: Set() }
+  for customer in customers {
+    names.audiences.add(:customer(customer.id))
+    for group in customer.groups { names.audiences.add(:group(group)) }
+  }
+
+  for product in products {
+    names.scopes.add(:product(product.code))
+    if product.category is some(category) { names.scopes.add(:category(category)) }
+  }
+
+  for combination in combinations { names.kinds.extend(combination.kinds) }
+  names
+}
+
+fn Names.deal(self, row: Row, kind: Str) -> Deal {
+  Deal {
+    id: row.text("id"),
+    kind,
+    audience: @audience(row),
+    scope: @scope(row),
+    days: days_of(row),
+    minimum: minimum_of(row),
+    effect: effect_of(row),
+  }
+}
+
+fn Names.kind(self, row: Row) -> Text {
+  kind = row.text("kind")
+  if not @kinds.has(kind) {
+    fail row.refusal(
+      "kind",
+      "isn't in combinations.csv. If it combines with nothing, give it a row of its own there",
+    )
+  }
+
+  kind
+}
+
+fn Names.check_kinds_are_used(self, deals: [Deal]) {
+  unused = @kinds.filter(kind => kind != contract_kind and not deals.any(deal => deal.kind == kind))
+  problems =
+    unused.map(kind => "combinations.csv: nothing in discounts.csv has the kind \"{kind}\"")
+  if not problems.is_empty() { fail BadSheet { problems } }
+}
+
+fn Names.audience(self, row: Row) -> Audience {
+  column = row.required_choice(["customer", "group"])
+  name = row.text(column)
+  if column == "group" and name == every_customer { return :everyone }
+
+  audience: Audience = if column == "group" { :group(name) } else { :customer(name) }
+  if not @audiences.has(audience) { fail row.refusal(column, "isn't in customers.csv") }
+  audience
+}
+
+fn Names.scope(self, row: Row) -> Scope {
+  column = row.required_choice(["product", "category"])
+  name = row.text(column)
+  if column == "category" and name == every_product { return :everything }
+
+  scope: Scope = if column == "category" { :category(name) } else { :product(name) }
+  if not @scopes.has(scope) { fail row.refusal(column, "isn't in catalog.csv") }
+  scope
+}
+
+fn days_of(row: Row) -> Span {
+  first = row.day("from") else earliest_day
+  last = row.day("to") else latest_day
+  if first > last { fail BadRow { message: "it ends before it starts" } }
+  Span { first, last }
+}
+
+fn minimum_of(row: Row) -> Minimum {
+  column = row.choice(["min_cases", "min_units"]) else return :cases(1)
+  if column == "min_cases" { :cases(row.count(column)) } else { :units(row.count(column)) }
+}
+
+fn effect_of(row: Row) -> Effect {
+  column = row.required_choice(["price", "percent_off", "amount_off"])
+  match column {
+    "price" => :fixed_price(row.positive_amount(column))
+    "percent_off" => :percent_off(row.percent(column))
+    else => :amount_off(row.positive_amount(column))
+  }
+}
