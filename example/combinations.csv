@@ -1,0 +1,3 @@
+kinds
+contract + promotion
+quantity + promotion

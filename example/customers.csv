@@ -1,0 +1,3 @@
+customer,name,groups
+corner,Corner Market,grocers
+luna,Café Luna,cafes

@@ -1,0 +1,142 @@
+// These tests run the real main on a simulated machine, which has the example's files in data/.
+import server/scenarios {
+  CommandResult, check_all_or_nothing, check_concurrent, read_file, remove_file, run_command,
+  write_file,
+}
+
+const catalog: [u8] = embed "../example/catalog.csv"
+const customers: [u8] = embed "../example/customers.csv"
+const contracts: [u8] = embed "../example/contracts.csv"
+const discounts: [u8] = embed "../example/discounts.csv"
+const combinations: [u8] = embed "../example/combinations.csv"
+
+const quarter = "data --from 2027-01-01 --to 2027-03-31"
+
+fn with_tool(scene: fn()) {
+  files: [(Str, [u8])] = [
+    ("data/catalog.csv", catalog),
+    ("data/customers.csv", customers),
+    ("data/contracts.csv", contracts),
+    ("data/discounts.csv", discounts),
+    ("data/combinations.csv", combinations),
+  ]
+
+  scenarios.run(main, autostart: false, files: files, scene)
+}
+
+fn append(file: Str, rows: Str) {
+  write_file(file, ((read_file(file) else panic("the example has that file")).bytes) + rows)
+}
+
+// The rows of a page's table, with a bar between cells and a space in place of other tags.
+fn rows_of(file: Str) -> List<Text> {
+  page = read_file(file) else panic("{file} is missing")
+  page.lines().filter(line => line.starts_with("<tr>")).map(line => {
+    cells = line.replace("</td><td", "|<td").replace("</th><td", "|<td").replace("|<td", " | <td")
+    cells.split('<').map(part => part.cut('>').1 else "").join(" ").words().list().join(" ")
+  })
+}
+
+test "each customer gets a book of their own prices" with scenarios {
+  with_tool(() => {
+    expect run_command("{quarter} --out books")
+      == CommandResult { stdout: "Wrote books for 2 customers to books\n" }
+    expect rows_of("books/customers/corner.html")[..6] == [
+      "Black beans, 400 g BEANS, case of 12 | 1 Jan 2027 – 31 Jan 2027 | 1–41 | 18.00",
+      "42 or more | 17.60",
+      "1 Feb 2027 – 28 Feb 2027 | 1–41 | 17.00",
+      "42 or more | 16.60",
+      "1 Mar 2027 – 31 Mar 2027 | 1–41 | 18.00",
+      "42 or more | 17.60",
+    ]
+
+    expect rows_of("books/customers/luna.html").last_items(2) == [
+      "Olive oil, 1 l OIL, case of 6 | 1 Jan 2027 – 28 Feb 2027 | 1 or more | 43.00",
+      "1 Mar 2027 – 31 Mar 2027 | 1 or more | 38.70",
+    ]
+  })
+}
+
+test "costs and other customers' deals don't change a byte of a book" with scenarios {
+  with_tool(() => {
+    expect run_command("{quarter} --out before").exit_code == 0
+    write_file("data/catalog.csv", catalog.replace("14.00", "19.99"))
+    append(
+      "data/contracts.csv",
+      "SECRET,luna,,BEANS,15.00,2027-01-20,2027-02-05\nCAFES,,cafes,TOMATO,21.00,,\n",
+    )
+    expect run_command("{quarter} --out after").exit_code == 0
+    expect read_file("after/customers/corner.html") == read_file("before/customers/corner.html")
+    expect read_file("after/customers/luna.html") != read_file("before/customers/luna.html")
+  })
+}
+
+test "mistakes in a file are listed, and nothing is written" with scenarios {
+  with_tool(() => {
+    append("data/contracts.csv", "C-1,lnua,,OIL,40,,\nC-2,luna,,OIL,40.001,,\n")
+    expect run_command("{quarter} --out books") == CommandResult {
+      exit_code: 1,
+      stderr: """
+        contracts.csv: line 4: customer "lnua" isn't in customers.csv
+        contracts.csv: line 5: price "40.001" isn't an amount in whole cents, such as 12.50
+
+        """,
+    }
+
+    expect read_file("books/customers/corner.html") is none
+  })
+}
+
+test "if the last customer would pay nothing, even the first gets no book" with scenarios {
+  with_tool(() => {
+    append("data/discounts.csv", "OOPS,promotion,cafes,OIL,,,50,3,,2027-02-01,\n")
+    expect run_command("{quarter} --out books") == CommandResult {
+      exit_code: 1,
+      stderr: "luna would pay nothing for 3 cases of OIL on 1 Feb 2027, after C-102 and OOPS\n",
+    }
+
+    expect read_file("books/customers/corner.html") is none
+  })
+}
+
+test "a missing file isn't taken for an empty one" with scenarios {
+  with_tool(() => {
+    remove_file("data/contracts.csv")
+    expect run_command("{quarter} --out books")
+      == CommandResult { exit_code: 2, stderr: "data/contracts.csv: no such file or folder\n" }
+  })
+}
+
+test "the dates have to be given, and in order" with scenarios {
+  with_tool(() => {
+    expect run_command("data --from 2027-01-01 --out books").exit_code == 2
+    backward = run_command("data --from 2027-01-02 --to 2027-01-01 --out books")
+    expect backward.exit_code == 2 and backward.stderr.contains("--to is before --from")
+    expect run_command("data --from 0000-01-01 --to 9999-12-31 --out books").exit_code == 0
+  })
+}
+
+test "a folder that's in use is left alone" with scenarios {
+  with_tool(() => {
+    expect run_command("{quarter} --out data") == CommandResult {
+      exit_code: 3,
+      stderr: "can't write data: it already exists. --out has to be a new or empty folder\n",
+    }
+
+    expect read_file("data/catalog.csv") == catalog.utf8()
+  })
+}
+
+test "whatever fails, there are all of the books or none" with scenarios {
+  with_tool(() => check_all_or_nothing("{quarter} --out books"))
+}
+
+test "two runs at once never mix their books" with scenarios {
+  with_tool(() => {
+    check_concurrent(
+      "{quarter} --out books",
+      "data --from 2027-04-01 --to 2027-06-30 --out books",
+      busy: ["busy"],
+    )
+  })
+}
