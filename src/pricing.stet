@@ -239,6 +239,11 @@ pub proof fn same_offers_same_price(
   }
 }
 
+pub proof fn one_price(terms: Terms, day: Int, cases: Int, a: Price, b: Price) {
+  require terms.gives(day, cases, a), terms.gives(day, cases, b)
+  claim a == b
+}
+
 // Whatever else is on offer, nobody pays more than the list price or a price that they've agreed.
 pub proof fn agreed_price_is_honored(
   terms: Terms,
