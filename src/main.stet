@@ -11,12 +11,13 @@ import ./books { Book, GivenAway }
 import ./customer_copy
 import ./input
 import ./pages
+import ./representative_copy
 import ./sheets { BadSheet }
 import ./spans { Span }
 import ./wholesaler { Account, Customer, Wholesaler }
 
-// Writes each customer's price book. FOLDER has catalog.csv, customers.csv, contracts.csv,
-// discounts.csv and combinations.csv.
+// Writes each customer's price book, and a copy with margins and reasons for their representative.
+// FOLDER has catalog.csv, customers.csv, contracts.csv, discounts.csv and combinations.csv.
 data Options {
   folder: cli.File,
   from: time.Date,  // the books' first day, such as 2027-01-01
@@ -53,8 +54,10 @@ fn add_page(edit tree: file_trees.TreeWriter, name: Str, page: Html) {
   tree.add_file(name, fill: add => add(page.text()))
 }
 
-// The folder appears whole or not at all, so it never mixes the books of two runs.
-fn write_books(out: cli.File, seller: Wholesaler, customers: [Customer], days: Span) {
+// The folder appears whole or not at all, so it never mixes the books of two runs. Returns warnings
+// about prices below cost.
+fn write_books(out: cli.File, seller: Wholesaler, customers: [Customer], days: Span) -> List<Text> {
+  var warnings = List<Text>()
   options = system.TreeOptions {
     max_total_bytes: Size.largest(),
     max_entries: Size.largest(),
@@ -64,19 +67,32 @@ fn write_books(out: cli.File, seller: Wholesaler, customers: [Customer], days: S
 
   file_trees.save_tree_with(out.path(), options, tree => {
     for customer in customers {
-      book = book_for(seller.account(customer), days)
+      account = seller.account(customer)
+      book = book_for(account, days)
       add_page(edit tree, "customers/{customer.id}.html", customer_copy.page(book))
+
+      // The name differs from the customer's file, so that it isn't sent to them by mistake.
+      confidential = representative_copy.page(book, account, seller.costs)
+      add_page(edit tree, "representatives/{customer.id}.confidential.html", confidential)
+
+      losses = representative_copy.count_products_below_cost(book, seller.costs)
+      if losses > 0 {
+        warnings.push("{customer.id} can buy {losses.with_noun("product", "products")} below cost")
+      }
     }
   }) catch error.Error(e) {
     hint = if e.code == "exists" { ". --out has to be a new or empty folder" } else { "" }
     fail Failure.cannot_write("can't write {out.text()}: {e}{hint}")
   }
+
+  warnings
 }
 
 fn run(options: Options) {
   seller = load(options.folder.path())
   days = Span { first: options.from.day_number(), last: options.to.day_number() }
-  write_books(options.out, seller, seller.customers, days)
+  warnings = write_books(options.out, seller, seller.customers, days)
+  for warning in warnings { io.print_error("warning: {warning}") }
   Console.print(
     "Wrote books for {seller.customers.size.with_noun("customer", "customers")} to {options.out.text()}"
   )

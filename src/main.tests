@@ -39,8 +39,11 @@ fn rows_of(file: Str) -> List<Text> {
 
 test "each customer gets a book of their own prices" with scenarios {
   with_tool(() => {
-    expect run_command("{quarter} --out books")
-      == CommandResult { stdout: "Wrote books for 2 customers to books\n" }
+    expect run_command("{quarter} --out books") == CommandResult {
+      stdout: "Wrote books for 2 customers to books\n",
+      stderr: "warning: luna can buy 1 product below cost\n",
+    }
+
     expect rows_of("books/customers/corner.html")[..6] == [
       "Black beans, 400 g BEANS, case of 12 | 1 Jan 2027 – 31 Jan 2027 | 1–41 | 18.00",
       "42 or more | 17.60",
@@ -54,6 +57,27 @@ test "each customer gets a book of their own prices" with scenarios {
       "Olive oil, 1 l OIL, case of 6 | 1 Jan 2027 – 28 Feb 2027 | 1 or more | 43.00",
       "1 Mar 2027 – 31 Mar 2027 | 1 or more | 38.70",
     ]
+  })
+}
+
+test "the representative's copy adds margins and reasons to the same rows" with scenarios {
+  with_tool(() => {
+    expect run_command("{quarter} --out books").exit_code == 0
+    rows = rows_of("books/representatives/corner.confidential.html")
+    customer_rows = rows_of("books/customers/corner.html")
+    expect rows.size == customer_rows.size
+    for at, row in rows { expect row.starts_with("{customer_rows[at]} | ") }
+
+    expect rows[1]
+      == "42 or more | 17.60 | 14.00 | 3.60 | 20.5% | List 20.00 → 17.60 (quantity CANS-PALLET, 12% off)"
+    expect rows[2]
+      == [
+        "1 Feb 2027 – 28 Feb 2027 | 1–41 | 17.00 | 14.00 | 3.00 | 17.6% |",
+        "1 Feb 2027 – 14 Feb 2027: List 20.00 → 18.00 (contract C-101) → 17.00 (promotion WINTER, 1.00 off)",
+        "15 Feb 2027 – 28 Feb 2027: List 20.00 → 18.00 (contract C-101) → 17.00 (promotion BEAN-DAYS, 1.00 off)",
+      ].join(" ")
+    expect rows_of("books/representatives/luna.confidential.html").last()
+      == "1 Mar 2027 – 31 Mar 2027 | 1 or more | 38.70 | 41.00 | -2.30 below cost | -5.9% | List 54.00 → 43.00 (contract C-102) → 38.70 (promotion NEW-OIL, 10% off)"
   })
 }
 

@@ -1,0 +1,45 @@
+import ./samples { combination, offer, span }
+import ./spans { Run }
+
+fn cells(price: Price, cost: Price) -> Text {
+  margin_cells(price, cost).text().replace("<td class='number'>", "").replace("</td>", "|")
+}
+
+test "a margin is the price less the cost, and its share of the price" {
+  expect cells(18.00, 14.00) == "14.00|4.00|22.2%|"
+  expect cells(18.00, 18.00) == "18.00|0.00|0.0%|"
+  expect cells(18.00, 0) == "0.00|18.00|100.0%|"
+  expect cells(38.70, 41.00) == "41.00|-2.30 <strong>below cost</strong>|-5.9%|"
+  expect cells(0.01, 999_999_999_999.99).contains("|-999,999,999,999.98 <strong>")
+}
+
+test "the working shows each offer and the price after it" {
+  used = [
+    offer("contract1", :fixed_price(18.00)),
+    offer("volume1", :percent_off(2.5)),
+    offer("promotion1", :amount_off(1.00)),
+  ]
+  expect working(20.00, []) == "List 20.00"
+  expect working(20.00, used)
+    == "List 20.00 → 18.00 (contract contract1) → 17.55 (volume volume1, 2.5% off) → 16.55 (promotion promotion1, 1.00 off)"
+}
+
+test "a reason for part of a step says which part" {
+  terms = Terms {
+    list_price: 20.00,
+    offers: [
+      offer("promotion", :amount_off(2.00), 10, span(5, 9)),
+      offer("volume", :percent_off(10)),
+    ],
+    combinations: [combination("volume")],
+  }
+
+  step: Step = Run { span: span(1, 19), value: 18.00 }
+  expect reason_lines(terms, Run { span: span(0, 9), value: [step] }, step)
+      .map(line => Text(line.text()))
+    == [
+      "<div><i>1 Jan 1970 – 5 Jan 1970:</i> List 20.00 → 18.00 (volume volume, 10% off)</div>",
+      "<div><i>6 Jan 1970 – 10 Jan 1970, cases 1–9:</i> List 20.00 → 18.00 (volume volume, 10% off)</div>",
+      "<div><i>6 Jan 1970 – 10 Jan 1970, cases 10–19:</i> List 20.00 → 18.00 (promotion promotion, 2.00 off)</div>",
+    ]
+}
