@@ -20,13 +20,18 @@ import ./wholesaler { Account, Customer, Wholesaler }
 // FOLDER has catalog.csv, customers.csv, contracts.csv, discounts.csv and combinations.csv.
 data Options {
   folder: cli.File,
-  from: time.Date,  // the books' first day, such as 2027-01-01
-  to: time.Date,    // their last day
-  out: cli.File,    // a new or empty folder for the books
+  from: time.Date,        // the books' first day, such as 2027-01-01
+  to: time.Date,          // their last day
+  out: cli.File,          // a new or empty folder for the books
+  customers: List<Text>,  // only this customer's book, which can be repeated
 } where from <= to, "--to is before --from"
 
 Options is cli.Cli {
-  folder as "FOLDER", from as "--from DATE", to as "--to DATE", out as "--out FOLDER"
+  folder as "FOLDER",
+  from as "--from DATE",
+  to as "--to DATE",
+  out as "--out FOLDER",
+  customers as "--customer ID"
 }
 
 // Each case holds the message for the user.
@@ -39,6 +44,17 @@ fn load(folder: Path) -> Wholesaler {
       io.Error(cause) => Failure.cannot_read(cause.unquoted())
     }
   }
+}
+
+// With no ids, everyone is chosen.
+fn choose(customers: [Customer], ids: [Text]) -> List<Customer> {
+  for id in ids {
+    if not customers.any(customer => customer.id == id) {
+      fail Failure.bad_input("--customer \"{id}\" isn't in customers.csv")
+    }
+  }
+
+  customers.filter(customer => ids.is_empty() or ids.has(customer.id))
 }
 
 fn book_for(account: Account, days: Span) -> Book {
@@ -91,10 +107,11 @@ fn write_books(out: cli.File, seller: Wholesaler, customers: [Customer], days: S
 fn run(options: Options) {
   seller = load(options.folder.path())
   days = Span { first: options.from.day_number(), last: options.to.day_number() }
-  warnings = write_books(options.out, seller, seller.customers, days)
+  customers = choose(seller.customers, options.customers)
+  warnings = write_books(options.out, seller, customers, days)
   for warning in warnings { io.print_error("warning: {warning}") }
   Console.print(
-    "Wrote books for {seller.customers.size.with_noun("customer", "customers")} to {options.out.text()}"
+    "Wrote books for {customers.size.with_noun("customer", "customers")} to {options.out.text()}"
   )
 }
 

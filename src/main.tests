@@ -95,6 +95,18 @@ test "costs and other customers' deals don't change a byte of a book" with scena
   })
 }
 
+test "--customer chooses whose books are written" with scenarios {
+  with_tool(() => {
+    expect run_command("{quarter} --out one --customer corner --customer corner")
+      == CommandResult { stdout: "Wrote books for 1 customer to one\n" }
+    expect read_file("one/customers/luna.html") is none
+    expect run_command("{quarter} --out all").exit_code == 0
+    expect rows_of("one/customers/corner.html") == rows_of("all/customers/corner.html")
+    expect run_command("{quarter} --out other --customer corner --customer lnua")
+      == CommandResult { exit_code: 1, stderr: "--customer \"lnua\" isn't in customers.csv\n" }
+  })
+}
+
 test "mistakes in a file are listed, and nothing is written" with scenarios {
   with_tool(() => {
     append("data/contracts.csv", "C-1,lnua,,OIL,40,,\nC-2,luna,,OIL,40.001,,\n")
