@@ -1,0 +1,199 @@
+#!/usr/bin/env python3
+"""Runs the built program, $PROGRAM, on made-up wholesalers, and reads the pages that it writes.
+
+Every day and quantity is compared with a slow model of the rules in README.md, which tries every
+allowed choice of deals. Days and amounts are few, so that deals often overlap, touch and tie.
+"""
+import csv
+import itertools
+import math
+import os
+import random
+import re
+import subprocess
+from datetime import date, datetime, timedelta
+from fractions import Fraction
+
+DAYS = [date(2028, 2, 25) + timedelta(n) for n in range(8)]  # These include a leap day.
+QUANTITIES = [*range(1, 10), 10**6]  # No minimum is above 8 cases.
+KINDS = ["contract", "quantity", "promotion", "rebate"]
+DEAL_COLUMNS = ("customer group product category price percent_off amount_off "
+                "min_cases min_units from to").split()
+
+
+def make_deal(rng, id, kind):
+    deal = {"id": id, "kind": kind}
+    deal.update([rng.choice([("customer", "ann"), ("customer", "bo"), ("group", "north"),
+                             ("group", "cafes"), ("group", "everyone"), ("group", "everyone")])])
+    deal.update([rng.choice([("product", "A"), ("product", "B"), ("category", "cans"),
+                             ("category", "everything")])])
+    deal.update([rng.choice([("price", rng.choice(["9.00", "9.50", "8.55", "11.00"])),
+                             ("percent_off", rng.choice(["5", "10", "5.01", "12.5"])),
+                             ("amount_off", rng.choice(["0.50", "1.00", "0.01", "3.50"]))])])
+    if "amount_off" in deal and rng.random() < 0.05:
+        deal["amount_off"] = "9.50"  # Combined with another deal, this may leave nothing to pay.
+    deal.update(rng.choice([{}, {"min_cases": rng.randint(1, 8)}, {"min_units": rng.randint(1, 8)}]))
+    dates = sorted(DAYS[0] + timedelta(rng.randint(-2, 9)) for _ in range(2))
+    deal.update((end, day) for end, day in zip(["from", "to"], dates) if rng.random() < 0.7)
+    return deal
+
+
+def make_wholesaler(rng):
+    products = [{"product": code, "name": code, "category": category, "case_size": size,
+                 "cost": rng.choice(["6.00", "8.00", "9.00"]),
+                 "list_price": rng.choice(["10.00", "10.10", "9.99"])}
+                for code, category, size in [("A", "cans", 1), ("B", "cans", 3), ("C", "", 2)]]
+    customers = [{"customer": id, "name": id, "groups": groups}
+                 for id, groups in [("ann", "north;cafes"), ("bo", "north"), ("cy", "")]]
+    kinds = KINDS + rng.choices(KINDS, k=rng.randint(0, 10))
+    deals = [make_deal(rng, f"D{n}", kind) for n, kind in enumerate(kinds)]
+    rng.shuffle(deals)
+    combinations = [rng.sample(KINDS, rng.randint(2, 4)) for _ in range(rng.randint(0, 3))]
+    combinations += [[kind] for kind in KINDS[1:] if not any(kind in row for row in combinations)]
+    return products, customers, deals, combinations
+
+
+def save(folder, products, customers, deals, combinations):
+    os.mkdir(folder)
+    for name, columns, rows in [
+        ("catalog", products[0], products),
+        ("customers", customers[0], customers),
+        ("contracts", ["id", *DEAL_COLUMNS], [d for d in deals if d["kind"] == "contract"]),
+        ("discounts", ["id", "kind", *DEAL_COLUMNS], [d for d in deals if d["kind"] != "contract"]),
+        ("combinations", ["kinds"], [{"kinds": " + ".join(row)} for row in combinations]),
+    ]:
+        with open(f"{folder}/{name}.csv", "w", newline="") as file:
+            writer = csv.DictWriter(file, list(columns), extrasaction="ignore")
+            writer.writeheader()
+            writer.writerows(rows)
+
+
+def applies(deal, customer, product, day, cases):
+    return ((deal.get("customer") == customer["customer"]
+             or deal.get("group") in ["everyone", *customer["groups"].split(";")])
+            and (deal.get("product") == product["product"]
+                 or deal.get("category") in ["everything", product["category"]])
+            and deal.get("from", day) <= day <= deal.get("to", day)
+            and cases >= deal.get("min_cases", 0)
+            and cases * product["case_size"] >= deal.get("min_units", 0))
+
+
+def price_after(product, deals):
+    price = Fraction(product["list_price"])
+    for deal in deals:
+        if "price" in deal:
+            price = min(price, Fraction(deal["price"]))
+        elif "amount_off" in deal:
+            price = max(price - Fraction(deal["amount_off"]), 0)
+        else:
+            cents_off = math.floor(price * Fraction(deal["percent_off"]) + Fraction(1, 2))
+            price -= Fraction(cents_off, 100)
+    return price
+
+
+def choices(deals, combinations, customer, product, day, cases):
+    """Maps the ids of each allowed choice of deals to its price."""
+    usable = [deal for deal in deals if applies(deal, customer, product, day, cases)]
+    found = [[]] + [[deal] for deal in usable]
+    for kinds in combinations:
+        options = [[None] + [deal for deal in usable if deal["kind"] == kind] for kind in kinds]
+        found += [[deal for deal in picks if deal] for picks in itertools.product(*options)]
+    return {tuple(deal["id"] for deal in used): price_after(product, used) for used in found}
+
+
+def read_days(text):
+    ends = [datetime.strptime(end, "%d %b %Y").date() for end in text.split(" – ")]
+    return [ends[0] + timedelta(n) for n in range((ends[-1] - ends[0]).days + 1)]
+
+
+def read_cases(text):
+    ends = [int(end) for end in re.findall(r"\d+", text)]
+    last = math.inf if text.endswith("or more") else ends[-1]
+    return [cases for cases in QUANTITIES if ends[0] <= cases <= last]
+
+
+def read_page(path):
+    """Maps each product to a list of (days, steps), where a step is a row's other cells."""
+    ladders = {}
+    with open(path, encoding="utf-8") as file:
+        for body in re.findall(r"<tbody>(.*?)</tbody>", file.read(), re.S):
+            ladder = ladders[re.search(r"<small>(\w+),", body)[1]] = []
+            for row in body.strip().split("\n"):
+                cells = re.findall(r"<td[^>]*>(.*?)</td>", re.sub("</?(b|strong)>", "", row))
+                if "<td rowspan" in row:
+                    ladder.append((read_days(cells.pop(0)), []))
+                ladder[-1][1].append(cells)
+    return ladders
+
+
+def check_ladder(ladder, allowed):
+    assert [day for days, _ in ladder for day in days] == DAYS
+    assert all(a[1] != b[1] for a, b in zip(ladder, ladder[1:])), "periods aren't merged"
+    for days, steps in ladder:
+        assert [cases for text, _ in steps for cases in read_cases(text)] == QUANTITIES
+        assert all(Fraction(a[1]) > Fraction(b[1]) for a, b in zip(steps, steps[1:]))
+        for text, price in steps:
+            for cell in itertools.product(days, read_cases(text)):
+                assert Fraction(price) == min(allowed[cell].values()), (cell, price, allowed[cell])
+
+
+def check_details(product, days, step, allowed):
+    text, price, cost, margin, percent, reasons = step
+    exact = Fraction(price) - Fraction(product["cost"])
+    assert cost == product["cost"]
+    assert Fraction(margin.split()[0]) == exact and margin.endswith("below cost") == (exact < 0)
+    assert abs(Fraction(percent.rstrip("%")) - 100 * exact / Fraction(price)) <= Fraction(1, 20)
+
+    explained = []
+    for label, working in re.findall(r"<div>(?:<i>(.*?):</i> )?(.*?)</div>", reasons):
+        own_days, _, own_cases = label.partition("cases ")
+        ids = tuple(re.findall(r"D\d+", working))
+        for cell in itertools.product(read_days(own_days.rstrip(", ")) if own_days else days,
+                                      read_cases(own_cases or text)):
+            shown = [Fraction(amount) for amount in re.findall(r"(?:List|→) ([\d.]+)", working)]
+            assert shown == [allowed[cell][ids[:n]] for n in range(len(ids) + 1)], working
+            assert shown[-1] == Fraction(price), working
+            explained.append(cell)
+    assert sorted(explained) == list(itertools.product(days, read_cases(text)))
+
+
+def check(seed):
+    products, customers, deals, combinations = wholesaler = make_wholesaler(random.Random(seed))
+    save(f"in{seed}", *wholesaler)
+    run = subprocess.run([os.environ["PROGRAM"], f"in{seed}", f"--from={DAYS[0]}",
+                          f"--to={DAYS[-1]}", f"--out=out{seed}"], capture_output=True, text=True)
+    model = {(customer["customer"], product["product"]):
+             {cell: choices(deals, combinations, customer, product, *cell)
+              for cell in itertools.product(DAYS, QUANTITIES)}
+             for customer in customers for product in products}
+    if any(0 in prices.values() for allowed in model.values() for prices in allowed.values()):
+        assert run.returncode == 1 and "would pay nothing" in run.stderr, run
+        assert not os.path.exists(f"out{seed}")
+        return "refused"
+
+    assert run.returncode == 0, run
+    for id in [customer["customer"] for customer in customers]:
+        book = read_page(f"out{seed}/customers/{id}.html")
+        copy = read_page(f"out{seed}/representatives/{id}.confidential.html")
+        assert list(book) == list(copy) == [product["product"] for product in products]
+        for product in products:
+            code = product["product"]
+            check_ladder(book[code], model[id, code])
+            assert book[code] == [(days, [step[:2] for step in steps]) for days, steps in copy[code]]
+            for days, steps in copy[code]:
+                for step in steps:
+                    check_details(product, days, step, model[id, code])
+        losses = sum("below cost" in str(ladder) for ladder in copy.values())
+        assert re.findall(rf"{id} can buy (\d+)", run.stderr) == ([str(losses)] if losses else [])
+    return "written"
+
+
+outcomes = []
+for seed in range(100):
+    try:
+        outcomes.append(check(seed))
+    except Exception:
+        print(f"seed {seed} failed")
+        raise
+assert set(outcomes) == {"written", "refused"}
+print(f"{outcomes.count('written')} sets of books and {outcomes.count('refused')} refusals agree")
