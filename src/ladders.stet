@@ -100,3 +100,33 @@ proof fn same_offers_same_steps(terms: Terms, day: Int, other_day: Int, steps: [
     pricing.same_offers_same_price(terms, day, cases, other_day, cases, step.value)
   }
 }
+
+// Merged steps can only be written one way, so if two periods' steps differ, so does some price.
+pub proof fn other_steps_have_other_prices(a: [Step], b: [Step], last: Int) {
+  require tile(a, 1, last), are_merged(a), tile(b, 1, last), are_merged(b)
+  require every x in a {
+    every y in b {
+      if x.span.first <= y.span.last and y.span.first <= x.span.last { x.value == y.value }
+    }
+  }
+
+  claim a == b
+
+  spans.covers_once(a, 1, last, last)
+  spans.covers_once(b, 1, last, last)
+  if a.last() is some(x) and b.last() is some(y) {
+    spans.covers_once(a[..a.size - 1], 1, x.span.first - 1, 0)
+    spans.covers_once(b[..b.size - 1], 1, y.span.first - 1, 0)
+    prove x.value == y.value
+    if a.size > 1 {
+      prove x.span.first <= y.span.first by { prove a[a.size - 2].value != y.value }
+    }
+
+    if b.size > 1 {
+      prove y.span.first <= x.span.first by { prove b[b.size - 2].value != x.value }
+    }
+
+    prove x == y
+    other_steps_have_other_prices(a[..a.size - 1], b[..b.size - 1], x.span.first - 1)
+  }
+}

@@ -9,12 +9,17 @@ pub type Effect = fixed_price(Price) | percent_off(Percent) | amount_off(Price)
 pub data Offer { id: Text, kind: Text, days: Span, min_cases: Int, effect: Effect }
 
 pub fn Offer.is_in_force(self, day: Int, cases: Int) -> Bool {
+  claim result == not (day < @days.first or day > @days.last or cases < @min_cases)
+
   @days.has(day) and cases >= @min_cases
 }
 
 // An offer never raises a price, and can't take off more than is left of it.
 pub fn Effect.applied_to(self, price: Price) -> Price {
   claim 0 <= result <= price
+  claim if self is :fixed_price(fixed) { result <= fixed and (result == fixed or result == price) }
+  claim if self is :percent_off(percent) { result == money.less_percent(price, percent) }
+  claim if self is :amount_off(amount) { price - result == min(amount, price) }
 
   match self {
     :fixed_price(fixed) => min(fixed, price)

@@ -16,6 +16,17 @@ pub spec fn tile<T>(runs: [Run<T>], first: Int, last: Int) -> Bool {
     and every at in 1..runs.size { runs[at].span.first == runs[at - 1].span.last + 1 }
 }
 
+// What `tile` is for: each point in the range is in exactly one run, and no other point is in any.
+pub proof fn covers_once<T>(runs: [Run<T>], first: Int, last: Int, point: Int) {
+  require tile(runs, first, last)
+  claim first <= last + 1
+  claim runs.count(run => run.span.has(point)) == if first <= point <= last { 1 } else { 0 }
+
+  if runs.last() is some(run) {
+    covers_once(runs[..runs.size - 1], first, run.span.first - 1, point)
+  }
+}
+
 pub spec fn are_merged<T: Equal>(runs: [Run<T>]) -> Bool {
   every at in 1..runs.size { runs[at - 1].value != runs[at].value }
 }
