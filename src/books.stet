@@ -22,9 +22,12 @@ pub fn Book.new(account: Account, days: Span) -> Book {
   }
 
   claim if succeeds {
-    every at in 0..account.products.size {
-      result.entries[at].product == account.products[at]
-        and ladders.is_ladder(result.entries[at].ladder, account.terms(account.products[at]), days)
+    every at in 0..account.products.size { result.entries[at].product == account.products[at] }
+  }
+
+  claim if succeeds {
+    every entry in result.entries {
+      if account.terms(entry.product) returns terms { ladders.is_ladder(entry.ladder, terms, days) }
     }
   }
 
