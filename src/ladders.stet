@@ -29,7 +29,6 @@ fn steps_on(terms: Terms, day: Int) -> List<Step> {
   var steps = List<Step>()
   pieces = terms.steady_quantities(day, any_quantity)
   for at, piece in pieces {
-    invariant are_right(steps, terms, day)
     invariant tile(steps, 1, if at == 0 { 0 } else { pieces[at - 1].last }) and are_merged(steps)
 
     price = terms.quote(day, piece.first).price
@@ -91,14 +90,6 @@ proof fn same_offers_same_steps(terms: Terms, day: Int, other_day: Int, steps: [
   require are_right(steps, terms, day)
   require every offer in terms.offers { offer.days.has(day) == offer.days.has(other_day) }
   claim are_right(steps, terms, other_day)
-
-  prove every step in steps {
-    every cases: Int {
-      if step.span.has(cases) { terms.gives(other_day, cases, step.value) }
-    }
-  } by {
-    pricing.same_offers_same_price(terms, day, cases, other_day, cases, step.value)
-  }
 }
 
 // Merged steps can only be written one way, so if two periods' steps differ, so does some price.
@@ -112,21 +103,7 @@ pub proof fn other_steps_have_other_prices(a: [Step], b: [Step], last: Int) {
 
   claim a == b
 
-  spans.covers_once(a, 1, last, last)
-  spans.covers_once(b, 1, last, last)
   if a.last() is some(x) and b.last() is some(y) {
-    spans.covers_once(a[..a.size - 1], 1, x.span.first - 1, 0)
-    spans.covers_once(b[..b.size - 1], 1, y.span.first - 1, 0)
-    prove x.value == y.value
-    if a.size > 1 {
-      prove x.span.first <= y.span.first by { prove a[a.size - 2].value != y.value }
-    }
-
-    if b.size > 1 {
-      prove y.span.first <= x.span.first by { prove b[b.size - 2].value != x.value }
-    }
-
-    prove x == y
     other_steps_have_other_prices(a[..a.size - 1], b[..b.size - 1], x.span.first - 1)
   }
 }

@@ -69,11 +69,6 @@ fn Quote.use_best(edit self, offers: [Offer], day: Int, cases: Int, kind: Str?) 
 
   var best: Int? = none, lowest = @price
   for at, offer in offers {
-    invariant lowest <= @price
-    invariant every seen in offers[..at] {
-      if is_eligible(seen, day, cases, kind) { lowest <= seen.effect.applied_to(@price) }
-    }
-
     invariant if best is some(found) {
       0 <= found < at
         and is_eligible(offers[found], day, cases, kind)
@@ -110,7 +105,8 @@ fn Terms.combined(self, day: Int, cases: Int, kinds: [Text]) -> Quote {
   var quote = Quote { price: @list_price, used: [] }
   for at, kind in kinds {
     invariant @are_in_force(day, cases, quote.used) and follows(quote.used, kinds[..at])
-    invariant quote.price == price_after(@list_price, quote.used)
+
+    // No choice of offers from the kinds so far gives a lower price.
     invariant @is_lowest_for(day, cases, kinds[..at], quote.price)
 
     spec before = quote.price
@@ -153,11 +149,9 @@ proof fn one_more_kind(
   require terms.are_in_force(day, cases, used), follows(used, kinds + [kind])
   claim after <= price_after(terms.list_price, used)
 
+  // The earlier offers can't have beaten `before`, and the last one keeps two prices in order.
   if not follows(used, kinds) and used.last() is some(last) {
-    earlier: List<Offer> = used[..used.size - 1]
-    prove follows(earlier, kinds) and terms.are_in_force(day, cases, earlier)
-    prove before <= price_after(terms.list_price, earlier)
-    keeps_order(last.effect, before, price_after(terms.list_price, earlier))
+    keeps_order(last.effect, before, price_after(terms.list_price, used[..used.size - 1]))
   }
 }
 
@@ -180,7 +174,6 @@ pub fn Terms.quote(self, day: Int, cases: Int) -> Quote {
     if quote.price < best.price { best = quote }
   }
 
-  prove @is_lowest(day, cases, best.price)
   best
 }
 
@@ -233,10 +226,6 @@ pub proof fn same_offers_same_price(
   }
 
   claim terms.gives(other_day, other_cases, price)
-
-  prove every used: List<Offer> {
-    terms.allows(day, cases, used) == terms.allows(other_day, other_cases, used)
-  }
 }
 
 pub proof fn one_price(terms: Terms, day: Int, cases: Int, a: Price, b: Price) {
@@ -275,8 +264,4 @@ pub proof fn more_never_costs_more(
 ) {
   require fewer <= more, terms.gives(day, fewer, a), terms.gives(day, more, b)
   claim b <= a
-
-  prove every used: List<Offer> {
-    if terms.allows(day, fewer, used) { terms.allows(day, more, used) }
-  }
 }

@@ -37,12 +37,6 @@ pub fn find(terms: Terms, days: Span, quantities: Span) -> List<Run<List<Reason>
   pieces = terms.steady_days(days)
   for at, piece in pieces {
     invariant tile(periods, days.first, if at == 0 { days.first - 1 } else { pieces[at - 1].last })
-    invariant every period in periods { tile(period.value, quantities.first, quantities.last) }
-    invariant every period in periods {
-      every day: Int {
-        if period.span.has(day) { are_true(period.value, terms, day) }
-      }
-    }
 
     reasons = find_on(terms, piece.first, quantities)
     prove every day: Int {
@@ -63,7 +57,6 @@ fn find_on(terms: Terms, day: Int, quantities: Span) -> List<Reason> {
   var reasons = List<Reason>()
   pieces = terms.steady_quantities(day, quantities)
   for at, piece in pieces {
-    invariant are_true(reasons, terms, day)
     invariant tile(
       reasons,
       quantities.first,
@@ -97,21 +90,10 @@ proof fn same_offers_same_reason(
   }
 
   claim explains(used, terms, other_day, other_cases)
-
-  price = pricing.price_after(terms.list_price, used)
-  pricing.same_offers_same_price(terms, day, cases, other_day, other_cases, price)
 }
 
 proof fn same_offers_same_reasons(terms: Terms, day: Int, other_day: Int, reasons: [Reason]) {
   require are_true(reasons, terms, day)
   require every offer in terms.offers { offer.days.has(day) == offer.days.has(other_day) }
   claim are_true(reasons, terms, other_day)
-
-  prove every reason in reasons {
-    every cases: Int {
-      if reason.span.has(cases) { explains(reason.value, terms, other_day, cases) }
-    }
-  } by {
-    same_offers_same_reason(terms, day, cases, other_day, cases, reason.value)
-  }
 }

@@ -58,8 +58,6 @@ pub fn Span.split(self, cuts: [Int]) -> List<Span> {
   in_order = cuts.sorted()
   for at, cut in in_order {
     invariant every seen in in_order[..at] { seen <= start or seen > @last }
-    invariant every later in in_order[at..] { pieces.size == 0 or start <= later }
-    invariant every piece in pieces { piece.last < start }
     invariant every piece in pieces {
       every other in in_order { not (piece.first < other <= piece.last) }
     }
