@@ -26,3 +26,22 @@ SPEC.md leaves these open. Each has the answer that the program uses today.
 5. My book never shows costs, margins or another customer's terms, and doesn't depend on them.
 6. Ordering more never raises the price of a case, and no book offers goods for nothing.
 7. The representative's copy has the same prices as my book, with the true margin and reason for each.
+
+## Other rules
+- Every book lists the whole catalog, in its order. Amounts have no currency sign.
+- A deal's `price` never raises the price so far, even in the middle of a combination.
+- Of choices that give the same price, the reason is a single deal before a combination, and an
+  earlier combination before a later one. Then a product's deal comes before its category's, that
+  before one on everything, a contract before a discount, and an earlier row before a later one.
+- If a merged step has several reasons, each is listed with its own dates or quantities.
+- A margin's percentage is of the price, to one decimal.
+- Every customer, group, product, category and kind that a file refers to has to exist, with the same
+  capitals. So a group needs a member, and a kind in combinations.csv other than `contract` needs a
+  row in discounts.csv, even an expired one.
+- A customer's id names their files, so it only has A to Z, a to z, digits, - and _, and two can't
+  differ just in case. Deals may share an id, as the lines of one contract do.
+- Amounts are whole cents, below a trillion, and only a cost may be 0.00. A percentage is above 0 and
+  below 100, with at most two decimals.
+- Spaces around a cell, capitals in a column's name and rows with only a note are ignored.
+- A run lists the bad rows of the first file that has any, and stops there.
+- The folder that holds `--out` has to exist, and `--out` can't be `.`.
