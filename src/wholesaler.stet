@@ -87,6 +87,12 @@ fn Minimum.in_cases(self, case_size: Count) -> Int {
 }
 
 pub fn Deal.offer_on(self, product: Product) -> Offer {
+  claim result.id == @id
+    and result.kind == @kind
+    and result.days == @days
+    and result.effect == @effect
+  claim result.min_cases == @minimum.in_cases(product.case_size)
+
   min_cases = @minimum.in_cases(product.case_size)
   Offer { id: @id, kind: @kind, days: @days, min_cases, effect: @effect }
 }
