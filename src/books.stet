@@ -1,6 +1,7 @@
 // A customer's book: a ladder for each product in the catalog.
 
 import ./ladders { Period }
+import ./pricing { Terms }
 import ./spans { Span }
 import ./wholesaler { Account, Product }
 
@@ -16,9 +17,21 @@ pub data Entry { product: Product, ladder: List<Period> }
 // Discounts leave nothing to pay for the product, from this day and quantity.
 pub data GivenAway { product: Product, day: Int, cases: Int }
 
-pub fn Book.new(account: Account, days: Span) -> Book {
+// The rules give a price of 0.00 for an order that the book would have to cover.
+pub spec fn GivenAway.is_real(self, terms: Terms, days: Span) -> Bool {
+  days.has(@day) and @cases >= 1 and terms.gives(@day, @cases, 0)
+}
+
+pub fn Book.new(account: Account, days: Span) -> Book fails GivenAway {
+  // A book is only refused if it would give goods away.
+  claim if fails GivenAway(given) {
+    account.products.has(given.product) and given.is_real(account.terms(given.product), days)
+  }
+
   claim if succeeds {
-    result.days == days and result.entries.size == account.products.size
+    result.customer_name == account.customer.name
+      and result.days == days
+      and result.entries.size == account.products.size
   }
 
   claim if succeeds {
@@ -54,11 +67,14 @@ fn entry_for(account: Account, product: Product, days: Span) -> Entry {
     }
   }
 
-  claim if fails GivenAway(given) { account.terms(product).gives(given.day, given.cases, 0) }
+  claim if fails GivenAway(given) {
+    given.product == product and given.is_real(account.terms(product), days)
+  }
 
   ladder = ladders.ladder(account.terms(product), days)
   for period in ladder {
     if period.value.first_where(step => step.value == 0) is some(free) {
+      proof ladders.step_is_real(ladder, account.terms(product), days, period, free)
       fail GivenAway { product, day: period.span.first, cases: free.span.first }
     }
   }

@@ -86,6 +86,16 @@ pub fn ladder(terms: Terms, days: Span) -> List<Period> {
   periods
 }
 
+// Each step starts at an order that's in the book's dates, and that the rules give its price for.
+pub proof fn step_is_real(periods: [Period], terms: Terms, days: Span, period: Period, step: Step) {
+  require is_ladder(periods, terms, days), periods.has(period), period.value.has(step)
+  claim days.has(period.span.first) and step.span.first >= 1
+  claim terms.gives(period.span.first, step.span.first, step.value)
+
+  spans.covers_just(periods, days.first, days.last)
+  spans.covers_just(period.value, 1, no_limit)
+}
+
 proof fn same_offers_same_steps(terms: Terms, day: Int, other_day: Int, steps: [Step]) {
   require are_right(steps, terms, day)
   require every offer in terms.offers { offer.days.has(day) == offer.days.has(other_day) }

@@ -27,6 +27,22 @@ pub proof fn covers_once<T>(runs: [Run<T>], first: Int, last: Int, point: Int) {
   }
 }
 
+// The same in other words: no run sticks out of the range, and each point in it has a run.
+pub proof fn covers_just<T>(runs: [Run<T>], first: Int, last: Int) {
+  require tile(runs, first, last)
+  claim first <= last + 1
+  claim every run in runs { first <= run.span.first and run.span.last <= last }
+  claim every point: Int {
+    if first <= point <= last {
+      any run in runs { run.span.has(point) }
+    }
+  }
+
+  if runs.last() is some(run) {
+    covers_just(runs[..runs.size - 1], first, run.span.first - 1)
+  }
+}
+
 pub spec fn are_merged<T: Equal>(runs: [Run<T>]) -> Bool {
   every at in 1..runs.size { runs[at - 1].value != runs[at].value }
 }
