@@ -132,3 +132,59 @@ pub proof fn terms_are_own(wholesaler: Wholesaler, customer: Customer, product: 
     }
   }
 }
+
+// The offers of the customer's deals that have just this scope, in the order of the deals.
+pub spec fn own_offers(
+  deals: [Deal],
+  customer: Customer,
+  scope: Scope,
+  product: Product,
+) -> [Offer] {
+  opaque
+  deals
+    .filter(deal => is_meant_for(deal, customer))
+    .filter(deal => deal.scope == scope)
+    .map(deal => deal.offer_on(product))
+}
+
+// The order of the offers settles ties: the product's own, then its category's, then the rest.
+pub proof fn terms_are_in_order(wholesaler: Wholesaler, customer: Customer, product: Product) {
+  claim if wholesaler.account(customer).terms(product) returns terms {
+    deals = wholesaler.deals
+    of_category = if product.category is some(category) {
+      own_offers(deals, customer, :category(category), product)
+    } else {
+      []
+    }
+
+    terms.offers
+      == own_offers(deals, customer, :product(product.code), product)
+        + of_category
+        + own_offers(deals, customer, :everything, product)
+  }
+
+  if wholesaler.account(customer).terms(product) returns _ {
+    scope_is_in_order(wholesaler, customer, :product(product.code), product)
+    scope_is_in_order(wholesaler, customer, :everything, product)
+    if product.category is some(category) {
+      scope_is_in_order(wholesaler, customer, :category(category), product)
+    }
+  }
+}
+
+proof fn scope_is_in_order(
+  wholesaler: Wholesaler,
+  customer: Customer,
+  scope: Scope,
+  product: Product,
+) {
+  claim if wholesaler.account(customer).offers_in(scope, product) returns offers {
+    offers == own_offers(wholesaler.deals, customer, scope, product)
+  }
+
+  filter_same(
+    wholesaler.deals,
+    deal => deal.audience.includes(customer),
+    deal => is_meant_for(deal, customer),
+  )
+}
