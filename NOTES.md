@@ -33,6 +33,8 @@ SPEC.md leaves these open. Each has the answer that the program uses today.
 - Of choices that give the same price, the reason is a single deal before a combination, and an
   earlier combination before a later one. Then a product's deal comes before its category's, that
   before one on everything, a contract before a discount, and an earlier row before a later one.
+  Within a combination, that's settled from its last kind back to its first, and a kind is left out
+  if the price can be reached without it.
 - If a merged step has several reasons, each is listed with its own dates or quantities.
 - A margin's percentage is of the price, to one decimal.
 - Every customer, group, product, category and kind that a file refers to has to exist, with the same

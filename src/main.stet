@@ -14,6 +14,7 @@ import ./pages
 import ./representative_copy
 import ./sheets { BadSheet }
 import ./spans { Span }
+import ./ties
 import ./wholesaler { Account, Customer, Wholesaler }
 
 // Writes each customer's price book, and a copy with margins and reasons for their representative.
@@ -59,7 +60,7 @@ fn choose(customers: [Customer], ids: [Text]) -> List<Customer> {
 
 fn book_for(account: Account, days: Span) -> Book {
   Book.new(account, days) catch given {
-    used = account.terms(given.product).quote(given.day, given.cases).used
+    used = ties.first_choice(account.terms(given.product), given.day, given.cases)
     order = "{given.cases.with_noun("case", "cases")} of {given.product.code} on {pages.day_text(given.day)}"
     deals = used.map(offer => offer.id).join(" and ")
     fail Failure.bad_input("{account.customer.id} would pay nothing for {order}, after {deals}")

@@ -10,8 +10,12 @@ pub data Combination { kinds: List<Text> }
 // All that decides what one customer pays for one product.
 pub data Terms { list_price: Price, offers: List<Offer>, combinations: [Combination] }
 
-// A price for a case, and the offers that lead to it from the list price.
-pub data Quote { price: Price, used: List<Offer> }
+// A price for a case, and one choice of offers that leads to it from the list price.
+pub data Quote {
+  price: Price,
+  used: List<Offer>,
+  row: Int? = none,  // The first combination that gives the price, if no single offer does.
+}
 
 // The spec functions that follow are the pricing rules.
 
@@ -91,13 +95,13 @@ fn Quote.use_best(edit self, offers: [Offer], day: Int, cases: Int, kind: Str?) 
   }
 }
 
-fn is_eligible(offer: Offer, day: Int, cases: Int, kind: Str?) -> Bool {
+pub fn is_eligible(offer: Offer, day: Int, cases: Int, kind: Str?) -> Bool {
   offer.is_in_force(day, cases) and (kind is not some(wanted) or offer.kind == wanted)
 }
 
 // The best offer of each kind can be chosen in turn, since starting from a lower price never makes
 // a later offer end at a higher one.
-fn Terms.combined(self, day: Int, cases: Int, kinds: [Text]) -> Quote {
+pub fn Terms.combined(self, day: Int, cases: Int, kinds: [Text]) -> Quote {
   claim @are_in_force(day, cases, result.used) and follows(result.used, kinds)
   claim result.price == price_after(@list_price, result.used)
   claim @is_lowest_for(day, cases, kinds, result.price)
@@ -171,7 +175,7 @@ pub fn Terms.quote(self, day: Int, cases: Int) -> Quote {
     }
 
     quote = @combined(day, cases, combination.kinds)
-    if quote.price < best.price { best = quote }
+    if quote.price < best.price { best = Quote { ..quote, row: at } }
   }
 
   best

@@ -4,6 +4,7 @@
 import ./offers { Offer }
 import ./pricing { Terms }
 import ./spans { Run, Span, add_run, tile }
+import ./ties
 
 // The offers that are used, and the numbers of cases that they're used for.
 pub type Reason = Run<List<Offer>>
@@ -63,7 +64,7 @@ fn find_on(terms: Terms, day: Int, quantities: Span) -> List<Reason> {
       if at == 0 { quantities.first - 1 } else { pieces[at - 1].last },
     )
 
-    used = terms.quote(day, piece.first).used
+    used = ties.first_choice(terms, day, piece.first)
     prove every cases: Int {
       if piece.has(cases) { explains(used, terms, day, cases) }
     } by {

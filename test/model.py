@@ -92,12 +92,15 @@ def price_after(product, deals):
 
 
 def choices(deals, combinations, customer, product, day, cases):
-    """Maps the ids of each allowed choice of deals to its price."""
+    """Maps the ids of each allowed choice of deals to its price, in NOTES.md's order for ties."""
     usable = [deal for deal in deals if applies(deal, customer, product, day, cases)]
+    usable.sort(key=lambda deal: ("product" not in deal, deal.get("category") == "everything",
+                                  deal["kind"] != "contract"))
     found = [[]] + [[deal] for deal in usable]
     for kinds in combinations:
         options = [[None] + [deal for deal in usable if deal["kind"] == kind] for kind in kinds]
-        found += [[deal for deal in picks if deal] for picks in itertools.product(*options)]
+        found += [[deal for deal in reversed(picks) if deal]
+                  for picks in itertools.product(*reversed(options))]
     return {tuple(deal["id"] for deal in used): price_after(product, used) for used in found}
 
 
@@ -153,6 +156,7 @@ def check_details(product, days, step, allowed):
             shown = [Fraction(amount) for amount in re.findall(r"(?:List|→) ([\d.]+)", working)]
             assert shown == [allowed[cell][ids[:n]] for n in range(len(ids) + 1)], working
             assert shown[-1] == Fraction(price), working
+            assert ids == min(allowed[cell], key=allowed[cell].get), (working, allowed[cell])
             explained.append(cell)
     assert sorted(explained) == list(itertools.product(days, read_cases(text)))
 
