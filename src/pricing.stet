@@ -65,10 +65,15 @@ fn Quote.use_best(edit self, offers: [Offer], day: Int, cases: Int, kind: Str?) 
     if is_eligible(offer, day, cases, kind) { @price <= offer.effect.applied_to(old @price) }
   }
 
-  claim self == old self or any offer in offers {
-    is_eligible(offer, day, cases, kind)
+  claim @row == old @row
+  claim self == old self or any at, offer in offers {
+    @price < old @price
+      and is_eligible(offer, day, cases, kind)
       and @used == old @used + [offer]
       and @price == offer.effect.applied_to(old @price)
+      and every rival in offers[..at] {
+        if is_eligible(rival, day, cases, kind) { @price < rival.effect.applied_to(old @price) }
+      }
   }
 
   var best: Int? = none, lowest = @price
@@ -77,6 +82,10 @@ fn Quote.use_best(edit self, offers: [Offer], day: Int, cases: Int, kind: Str?) 
       0 <= found < at
         and is_eligible(offers[found], day, cases, kind)
         and lowest == offers[found].effect.applied_to(@price)
+        and lowest < @price
+        and every rival in offers[..found] {
+          if is_eligible(rival, day, cases, kind) { lowest < rival.effect.applied_to(@price) }
+        }
     } else {
       lowest == @price
     }
@@ -127,7 +136,7 @@ pub fn Terms.combined(self, day: Int, cases: Int, kinds: [Text]) -> Quote {
   quote
 }
 
-spec fn Terms.is_lowest_for(self, day: Int, cases: Int, kinds: [Text], price: Price) -> Bool {
+pub spec fn Terms.is_lowest_for(self, day: Int, cases: Int, kinds: [Text], price: Price) -> Bool {
   every used: List<Offer> {
     if @are_in_force(day, cases, used) and follows(used, kinds) {
       price <= price_after(@list_price, used)
@@ -159,16 +168,42 @@ proof fn one_more_kind(
   }
 }
 
+// The quote has no offer, or one that beats the list price and each offer that's listed before it.
+pub spec fn Terms.is_first_single(self, day: Int, cases: Int, quote: Quote) -> Bool {
+  quote.used.is_empty() or any at, offer in @offers {
+    quote.used == [offer] and quote.price < @list_price and every rival in @offers[..at] {
+      if rival.is_in_force(day, cases) { quote.price < rival.effect.applied_to(@list_price) }
+    }
+  }
+}
+
+// The quote follows this combination, and beats each single offer and each earlier combination.
+pub spec fn Terms.is_first_row(self, day: Int, cases: Int, quote: Quote, row: Int) -> Bool {
+  0 <= row < @combinations.size
+    and follows(quote.used, @combinations[row].kinds)
+    and every rival: List<Offer> {
+      is_ahead = rival.size <= 1
+        or any earlier in 0..row { follows(rival, @combinations[earlier].kinds) }
+      if is_ahead and @are_in_force(day, cases, rival) {
+        quote.price < price_after(@list_price, rival)
+      }
+    }
+}
+
 // If several choices give the lowest price, a single offer wins, and then the first combination.
 pub fn Terms.quote(self, day: Int, cases: Int) -> Quote {
   claim @gives(day, cases, result.price)
   claim @allows(day, cases, result.used) and result.price == price_after(@list_price, result.used)
+  claim if result.row is some(row) { @is_first_row(day, cases, result, row) }
+  claim if result.row is none { @is_first_single(day, cases, result) }
 
   var best = Quote { price: @list_price, used: [] }
   best.use_best(@offers, day, cases, none)
   spec single = best.price
   for at, combination in @combinations {
     invariant best.price <= single
+    invariant if best.row is some(row) { @is_first_row(day, cases, best, row) }
+    invariant if best.row is none { @is_first_single(day, cases, best) }
     invariant @allows(day, cases, best.used) and best.price == price_after(@list_price, best.used)
     invariant every seen in @combinations[..at] {
       @is_lowest_for(day, cases, seen.kinds, best.price)

@@ -4,22 +4,15 @@
 import ./offers { Offer }
 import ./pricing { Terms }
 import ./spans { Run, Span, add_run, tile }
-import ./ties
+import ./ties { is_first_choice }
 
 // The offers that are used, and the numbers of cases that they're used for.
 pub type Reason = Run<List<Offer>>
 
-// The offers may be used together, and lead to the price that the rules give.
-pub spec fn explains(used: [Offer], terms: Terms, day: Int, cases: Int) -> Bool {
-  opaque
-  terms.allows(day, cases, used)
-    and terms.gives(day, cases, pricing.price_after(terms.list_price, used))
-}
-
 pub spec fn are_true(reasons: [Reason], terms: Terms, day: Int) -> Bool {
   every reason in reasons {
     every cases: Int {
-      if reason.span.has(cases) { explains(reason.value, terms, day, cases) }
+      if reason.span.has(cases) { is_first_choice(reason.value, terms, day, cases) }
     }
   }
 }
@@ -66,7 +59,7 @@ fn find_on(terms: Terms, day: Int, quantities: Span) -> List<Reason> {
 
     used = ties.first_choice(terms, day, piece.first)
     prove every cases: Int {
-      if piece.has(cases) { explains(used, terms, day, cases) }
+      if piece.has(cases) { is_first_choice(used, terms, day, cases) }
     } by {
       same_offers_same_reason(terms, day, piece.first, day, cases, used)
     }
@@ -85,12 +78,12 @@ proof fn same_offers_same_reason(
   other_cases: Int,
   used: [Offer],
 ) {
-  require explains(used, terms, day, cases)
+  require is_first_choice(used, terms, day, cases)
   require every offer in terms.offers {
     offer.is_in_force(day, cases) == offer.is_in_force(other_day, other_cases)
   }
 
-  claim explains(used, terms, other_day, other_cases)
+  claim is_first_choice(used, terms, other_day, other_cases)
 }
 
 proof fn same_offers_same_reasons(terms: Terms, day: Int, other_day: Int, reasons: [Reason]) {
