@@ -35,7 +35,10 @@ SPEC.md leaves these open. Each has the answer that the program uses today.
   before one on everything, a contract before a discount, and an earlier row before a later one.
   Within a combination, that's settled from its last kind back to its first, and a kind is left out
   if the price can be reached without it.
-- If a merged step has several reasons, each is listed with its own dates or quantities.
+- If a merged step has several reasons, each is listed with its own dates or quantities. They're
+  merged as prices are: neighboring quantities with the same reason share a line, and so do
+  neighboring dates if all of their reasons are the same. Rows with the same id, kind and effect are
+  one reason.
 - A margin's percentage is of the price, to one decimal.
 - Every customer, group, product, category and kind that a file refers to has to exist, with the same
   capitals. So a group needs a member, and a kind in combinations.csv other than `contract` needs a

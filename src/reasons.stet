@@ -1,26 +1,46 @@
 // Finds the offers behind a step's price. A step that was merged can have different ones on some of
 // its days, or for some of its quantities.
 
-import ./offers { Offer }
+import ./offers { Effect, Offer }
 import ./pricing { Terms }
-import ./spans { Run, Span, add_run, tile }
+import ./spans { Run, Span, add_run, are_merged, tile }
 import ./ties { is_first_choice }
 
+// What a reason says of an offer. It has no dates and no minimum, so that rows which only differ in
+// those, as the lines of one contract may, are one reason.
+pub data Citation { id: Text, kind: Text, effect: Effect }
+
 // The offers that are used, and the numbers of cases that they're used for.
-pub type Reason = Run<List<Offer>>
+pub type Reason = Run<List<Citation>>
+
+pub fn cite(offer: Offer) -> Citation {
+  claim result.id == offer.id and result.kind == offer.kind and result.effect == offer.effect
+
+  Citation { id: offer.id, kind: offer.kind, effect: offer.effect }
+}
+
+pub spec fn explains(cited: [Citation], terms: Terms, day: Int, cases: Int) -> Bool {
+  opaque
+  any used: List<Offer> {
+    is_first_choice(used, terms, day, cases) and cited == used.map(offer => cite(offer))
+  }
+}
 
 pub spec fn are_true(reasons: [Reason], terms: Terms, day: Int) -> Bool {
   every reason in reasons {
     every cases: Int {
-      if reason.span.has(cases) { is_first_choice(reason.value, terms, day, cases) }
+      if reason.span.has(cases) { explains(reason.value, terms, day, cases) }
     }
   }
 }
 
-// Returns runs of days, each with its reasons.
+// Returns runs of days, each with its reasons. A new run or reason only starts where one changes.
 pub fn find(terms: Terms, days: Span, quantities: Span) -> List<Run<List<Reason>>> {
-  claim tile(result, days.first, days.last)
-  claim every period in result { tile(period.value, quantities.first, quantities.last) }
+  claim tile(result, days.first, days.last) and are_merged(result)
+  claim every period in result {
+    tile(period.value, quantities.first, quantities.last) and are_merged(period.value)
+  }
+
   claim every period in result {
     every day: Int {
       if period.span.has(day) { are_true(period.value, terms, day) }
@@ -31,6 +51,7 @@ pub fn find(terms: Terms, days: Span, quantities: Span) -> List<Run<List<Reason>
   pieces = terms.steady_days(days)
   for at, piece in pieces {
     invariant tile(periods, days.first, if at == 0 { days.first - 1 } else { pieces[at - 1].last })
+    invariant are_merged(periods)
 
     reasons = find_on(terms, piece.first, quantities)
     prove every day: Int {
@@ -47,6 +68,7 @@ pub fn find(terms: Terms, days: Span, quantities: Span) -> List<Run<List<Reason>
 
 fn find_on(terms: Terms, day: Int, quantities: Span) -> List<Reason> {
   claim are_true(result, terms, day) and tile(result, quantities.first, quantities.last)
+  claim are_merged(result)
 
   var reasons = List<Reason>()
   pieces = terms.steady_quantities(day, quantities)
@@ -58,13 +80,14 @@ fn find_on(terms: Terms, day: Int, quantities: Span) -> List<Reason> {
     )
 
     used = ties.first_choice(terms, day, piece.first)
+    cited = used.map(offer => cite(offer))
     prove every cases: Int {
-      if piece.has(cases) { is_first_choice(used, terms, day, cases) }
+      if piece.has(cases) { explains(cited, terms, day, cases) }
     } by {
-      same_offers_same_reason(terms, day, piece.first, day, cases, used)
+      same_offers_same_reason(terms, day, piece.first, day, cases, cited)
     }
 
-    add_run(edit reasons, piece, used)
+    add_run(edit reasons, piece, cited)
   }
 
   reasons
@@ -76,14 +99,14 @@ proof fn same_offers_same_reason(
   cases: Int,
   other_day: Int,
   other_cases: Int,
-  used: [Offer],
+  cited: [Citation],
 ) {
-  require is_first_choice(used, terms, day, cases)
+  require explains(cited, terms, day, cases)
   require every offer in terms.offers {
     offer.is_in_force(day, cases) == offer.is_in_force(other_day, other_cases)
   }
 
-  claim is_first_choice(used, terms, other_day, other_cases)
+  claim explains(cited, terms, other_day, other_cases)
 }
 
 proof fn same_offers_same_reasons(terms: Terms, day: Int, other_day: Int, reasons: [Reason]) {

@@ -39,3 +39,13 @@ test "one price can have a reason for each part of its quantities" {
   expect reasons_for(available, "contract promotion")
     == ["days 1-30, cases 1-9: contract promotion", "days 1-30, cases 10-20: volume"]
 }
+
+test "lines of one contract that only differ in their dates or minimum are one reason" {
+  available = [
+    offer("contract", :fixed_price(18.00), 10),
+    offer("contract", :fixed_price(18.00), 1, span(0, 9)),
+    offer("contract", :fixed_price(18.00), 1, span(10, 99)),
+  ]
+
+  expect reasons_for(available) == ["days 1-30, cases 1-20: contract"]
+}

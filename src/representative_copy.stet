@@ -5,10 +5,9 @@ import markup
 import ./books { Book, Entry }
 import ./ladders { Period, Step }
 import ./money { Money, Price }
-import ./offers { Offer }
 import ./pages { amount_text }
 import ./pricing { Terms }
-import ./reasons
+import ./reasons { Citation }
 import ./wholesaler { Account }
 
 type Tenths = Decimal(1)
@@ -67,7 +66,7 @@ fn reason_lines(terms: Terms, period: Period, step: Step) -> List<Html> {
 }
 
 // Shows the price after each offer, so that it can be checked by hand.
-fn working(list_price: Price, used: [Offer]) -> Text {
+fn working(list_price: Price, used: [Citation]) -> Text {
   var text = "List {amount_text(list_price)}", price = list_price
   for offer in used {
     price = offer.effect.applied_to(price)

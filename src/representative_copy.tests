@@ -18,7 +18,7 @@ test "the working shows each offer and the price after it" {
     offer("contract1", :fixed_price(18.00)),
     offer("volume1", :percent_off(2.5)),
     offer("promotion1", :amount_off(1.00)),
-  ]
+  ].map(each => reasons.cite(each))
   expect working(20.00, []) == "List 20.00"
   expect working(20.00, used)
     == "List 20.00 → 18.00 (contract contract1) → 17.55 (volume volume1, 2.5% off) → 16.55 (promotion promotion1, 1.00 off)"

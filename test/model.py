@@ -38,6 +38,14 @@ def make_deal(rng, id, kind):
     return deal
 
 
+def split_by_date(rng, deal):
+    """Sometimes writes a deal as two lines with one id, which mustn't split a reason."""
+    day = rng.choice(DAYS)
+    if rng.random() < 0.3 and deal.get("from", day) <= day < deal.get("to", date.max):
+        return [{**deal, "to": day}, {**deal, "from": day + timedelta(1)}]
+    return [deal]
+
+
 def make_wholesaler(rng):
     products = [{"product": code, "name": code, "category": category, "case_size": size,
                  "cost": rng.choice(["6.00", "8.00", "9.00"]),
@@ -50,6 +58,7 @@ def make_wholesaler(rng):
     rng.shuffle(deals)
     combinations = [rng.sample(KINDS, rng.randint(2, 4)) for _ in range(rng.randint(0, 3))]
     combinations += [[kind] for kind in KINDS[1:] if not any(kind in row for row in combinations)]
+    deals = [line for deal in deals for line in split_by_date(rng, deal)]
     return products, customers, deals, combinations
 
 
@@ -147,9 +156,10 @@ def check_details(product, days, step, allowed):
     assert Fraction(margin.split()[0]) == exact and margin.endswith("below cost") == (exact < 0)
     assert abs(Fraction(percent.rstrip("%")) - 100 * exact / Fraction(price)) <= Fraction(1, 20)
 
-    explained = []
+    explained, parts = [], {}
     for label, working in re.findall(r"<div>(?:<i>(.*?):</i> )?(.*?)</div>", reasons):
         own_days, _, own_cases = label.partition("cases ")
+        parts.setdefault(own_days.rstrip(", "), []).append((own_cases, working))
         ids = tuple(re.findall(r"D\d+", working))
         for cell in itertools.product(read_days(own_days.rstrip(", ")) if own_days else days,
                                       read_cases(own_cases or text)):
@@ -159,6 +169,9 @@ def check_details(product, days, step, allowed):
             assert ids == min(allowed[cell], key=allowed[cell].get), (working, allowed[cell])
             explained.append(cell)
     assert sorted(explained) == list(itertools.product(days, read_cases(text)))
+    parts = list(parts.values())
+    assert all(a != b for a, b in zip(parts, parts[1:])), "dates with the same reasons are split"
+    assert all(a[1] != b[1] for part in parts for a, b in zip(part, part[1:])), "a reason is split"
 
 
 def check(seed):
