@@ -10,6 +10,7 @@ import time
 import ./books { Book, GivenAway }
 import ./customer_copy
 import ./input
+import ./margins
 import ./pages
 import ./representative_copy
 import ./sheets { BadSheet }
@@ -92,7 +93,7 @@ fn write_books(out: cli.File, seller: Wholesaler, customers: [Customer], days: S
       confidential = representative_copy.page(book, account, seller.costs)
       add_page(edit tree, "representatives/{customer.id}.confidential.html", confidential)
 
-      losses = representative_copy.count_products_below_cost(book, seller.costs)
+      losses = margins.count_products_below_cost(book, seller.costs)
       if losses > 0 {
         warnings.push("{customer.id} can buy {losses.with_noun("product", "products")} below cost")
       }

@@ -2,15 +2,14 @@
 // the margin and the reason for each price.
 
 import markup
-import ./books { Book, Entry }
+import ./books { Book }
 import ./ladders { Period, Step }
-import ./money { Money, Price }
+import ./margins { Margin }
+import ./money { Price }
 import ./pages { amount_text }
 import ./pricing { Terms }
 import ./reasons { Citation }
 import ./wholesaler { Account }
-
-type Tenths = Decimal(1)
 
 const introduction: Html =
   "<strong>Confidential: this copy shows costs. Don't leave it with the customer.</strong>"
@@ -20,32 +19,18 @@ const headings: Html = "<th class='number'>Cost</th><th class='number'>Margin</t
 pub fn page(book: Book, account: Account, costs: Map<Text, Price>) -> Html {
   products = book.entries.map(entry => {
     terms = account.terms(entry.product)
-    cost = cost_of(entry, costs)
+    cost = margins.cost_of(entry, costs)
     pages.product_rows(entry, (period, step) => {
-      "{margin_cells(step.value, cost)}<td>{reason_lines(terms, period, step)}</td>"
+      "{margin_cells(Margin.new(step.value, cost))}<td>{reason_lines(terms, period, step)}</td>"
     })
   })
 
   pages.page("Representative's copy", book, introduction, headings, products)
 }
 
-pub fn count_products_below_cost(book: Book, costs: Map<Text, Price>) -> Int {
-  book.entries.count(entry => {
-    cost = cost_of(entry, costs)
-    entry.ladder.any(period => period.value.any(step => step.value < cost))
-  })
-}
-
-fn cost_of(entry: Entry, costs: Map<Text, Price>) -> Price {
-  costs.get(entry.product.code) else panic("every product is read with its cost")
-}
-
-fn margin_cells(price: Price, cost: Price) -> Html {
-  margin: Money = price - cost
-  percent = Tenths.from_ratio(margin.units * 100, price.units, :half_up)
-    else panic("a book's prices are above zero")
-  warning: Html = if margin < 0 { " <strong>below cost</strong>" } else { "" }
-  "<td class='number'>{amount_text(cost)}</td><td class='number'>{amount_text(margin)}{warning}</td><td class='number'>{percent}%</td>"
+fn margin_cells(margin: Margin) -> Html {
+  warning: Html = if margin.amount < 0 { " <strong>below cost</strong>" } else { "" }
+  "<td class='number'>{amount_text(margin.cost)}</td><td class='number'>{amount_text(margin.amount)}{warning}</td><td class='number'>{margin.percent}%</td>"
 }
 
 // A line only names its dates or its quantities if they're less than the whole step's.

@@ -2,7 +2,10 @@ import ./samples { combination, offer, span }
 import ./spans { Run }
 
 fn cells(price: Price, cost: Price) -> Text {
-  margin_cells(price, cost).text().replace("<td class='number'>", "").replace("</td>", "|")
+  margin_cells(Margin.new(price, cost))
+    .text()
+    .replace("<td class='number'>", "")
+    .replace("</td>", "|")
 }
 
 test "a margin is the price less the cost, and its share of the price" {

@@ -1,0 +1,36 @@
+import ./samples { span }
+import ./wholesaler { Customer, Deal, Product, Wholesaler }
+
+test "a percentage that's halfway is rounded away from zero" {
+  expect Margin.new(20.00, 19.99).percent == 0.1
+  expect Margin.new(20.00, 20.01).percent == -0.1
+  expect Margin.new(20.01, 20.00).percent == 0.0
+}
+
+// Both products list at 20.00, and are 18.00 for 5 or more cases on the book's last day.
+fn count_with(rice_cost: Price, salt_cost: Price) -> Int {
+  ann = Customer { id: "ann", name: "Ann's", groups: [] }
+  products = ["RICE", "SALT"].map(code => {
+    Product { code, name: code, category: none, case_size: 6, list_price: 20.00 }
+  })
+
+  deal = Deal {
+    id: "P1",
+    kind: "promotion",
+    audience: :everyone,
+    scope: :everything,
+    days: span(30, 99),
+    minimum: :cases(5),
+    effect: :percent_off(10),
+  }
+
+  costs: Map<Text, Price> = Map.of_pairs([("SALT", salt_cost), ("RICE", rice_cost)])
+  seller = Wholesaler { products, costs, customers: [ann], deals: [deal], combinations: [] }
+  count_products_below_cost(Book.new(seller.account(ann), span(1, 30)), costs)
+}
+
+test "a product counts once, however many of its prices are below cost" {
+  expect count_with(18.00, 0) == 0
+  expect count_with(each(18.01, 20.01), 18.00) == 1
+  expect count_with(18.01, 25.00) == 2
+}
