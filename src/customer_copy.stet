@@ -2,7 +2,7 @@
 
 import markup
 import ./books { Book }
-import ./pages
+import ./pages { Table }
 import ./spans { Span }
 import ./wholesaler { Customer, Wholesaler, is_meant_for }
 
@@ -12,8 +12,16 @@ const introduction: Html = """
   """
 
 pub fn page(book: Book) -> Html {
-  products = book.entries.map(entry => pages.product_rows(entry, (_, _) => ""))
-  pages.page("Price book", book, introduction, "", products)
+  claim pages.ends_with_table(result, table_of(book))
+
+  pages.page("Price book", book, introduction, "", table_of(book))
+}
+
+pub fn table_of(book: Book) -> Table {
+  claim result.size == book.entries.size
+  claim every at, entry in book.entries { result[at] == pages.rows_of(entry).map(row => row.cells) }
+
+  book.entries.map(entry => pages.rows_of(entry).map(row => row.cells))
 }
 
 // Costs, other customers and deals that aren't meant for this customer make no difference to their

@@ -2,13 +2,13 @@
 // the margin and the reason for each price.
 
 import markup
-import ./books { Book }
-import ./ladders { Period, Step }
+import ./books { Book, Entry }
 import ./margins { Margin }
 import ./money { Price }
-import ./pages { amount_text }
+import ./pages { Row, Table, amount_text }
 import ./pricing { Terms }
 import ./reasons { Citation }
+import ./spans { Span }
 import ./wholesaler { Account }
 
 const introduction: Html =
@@ -17,15 +17,42 @@ const introduction: Html =
 const headings: Html = "<th class='number'>Cost</th><th class='number'>Margin</th><th class='number'>Of price</th><th>Reason</th>"
 
 pub fn page(book: Book, account: Account, costs: Map<Text, Price>) -> Html {
-  products = book.entries.map(entry => {
-    terms = account.terms(entry.product)
-    cost = margins.cost_of(entry, costs)
-    pages.product_rows(entry, (period, step) => {
-      "{margin_cells(Margin.new(step.value, cost))}<td>{reason_lines(terms, period, step)}</td>"
-    })
-  })
+  claim pages.ends_with_table(result, table_of(book, account, costs))
 
-  pages.page("Representative's copy", book, introduction, headings, products)
+  pages.page("Representative's copy", book, introduction, headings, table_of(book, account, costs))
+}
+
+pub fn table_of(book: Book, account: Account, costs: Map<Text, Price>) -> Table {
+  claim result.size == book.entries.size
+  claim every at, entry in book.entries {
+    costs.get(entry.product.code) is some(cost)
+      and result[at] == rows_of(entry, account.terms(entry.product), cost)
+  }
+
+  book.entries.map(
+    entry => rows_of(entry, account.terms(entry.product), margins.cost_of(entry, costs))
+  )
+}
+
+fn rows_of(entry: Entry, terms: Terms, cost: Price) -> List<Html> {
+  claim result.size == pages.rows_of(entry).size
+  claim every at, row in pages.rows_of(entry) {
+    result[at].text().bytes
+      == row.cells.text().bytes
+        + margin_cells(Margin.new(row.step.value, cost)).text().bytes
+        + reason_cell(terms, row.days, row.step.span).text().bytes
+  }
+
+  pages.rows_of(entry).map(row => extended(row, terms, cost))
+}
+
+fn extended(row: Row, terms: Terms, cost: Price) -> Html {
+  margin = Margin.new(row.step.value, cost)
+  "{row.cells}{margin_cells(margin)}{reason_cell(terms, row.days, row.step.span)}"
+}
+
+fn reason_cell(terms: Terms, days: Span, cases: Span) -> Html {
+  "<td>{reason_lines(terms, days, cases)}</td>"
 }
 
 fn margin_cells(margin: Margin) -> Html {
@@ -34,13 +61,13 @@ fn margin_cells(margin: Margin) -> Html {
 }
 
 // A line only names its dates or its quantities if they're less than the whole step's.
-fn reason_lines(terms: Terms, period: Period, step: Step) -> List<Html> {
+fn reason_lines(terms: Terms, days: Span, cases: Span) -> List<Html> {
   var lines = List<Html>()
-  for part in reasons.find(terms, period.span, step.span) {
+  for part in reasons.find(terms, days, cases) {
     for reason in part.value {
       var limits = List<Text>()
-      if part.span != period.span { limits.push(pages.days_text(part.span)) }
-      if reason.span != step.span { limits.push("cases {pages.cases_text(reason.span)}") }
+      if part.span != days { limits.push(pages.days_text(part.span)) }
+      if reason.span != cases { limits.push("cases {pages.cases_text(reason.span)}") }
 
       label: Html = if limits.is_empty() { "" } else { "<i>{limits.join(", ")}:</i> " }
       lines.push("<div>{label}{working(terms.list_price, reason.value)}</div>")

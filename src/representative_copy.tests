@@ -1,5 +1,4 @@
 import ./samples { combination, offer, span }
-import ./spans { Run }
 
 fn cells(price: Price, cost: Price) -> Text {
   margin_cells(Margin.new(price, cost))
@@ -37,12 +36,9 @@ test "a reason for part of a step says which part" {
     combinations: [combination("volume")],
   }
 
-  step: Step = Run { span: span(1, 19), value: 18.00 }
-  expect reason_lines(terms, Run { span: span(0, 9), value: [step] }, step)
-      .map(line => Text(line.text()))
-    == [
-      "<div><i>1 Jan 1970 – 5 Jan 1970:</i> List 20.00 → 18.00 (volume volume, 10% off)</div>",
-      "<div><i>6 Jan 1970 – 10 Jan 1970, cases 1–9:</i> List 20.00 → 18.00 (volume volume, 10% off)</div>",
-      "<div><i>6 Jan 1970 – 10 Jan 1970, cases 10–19:</i> List 20.00 → 18.00 (promotion promotion, 2.00 off)</div>",
-    ]
+  expect reason_lines(terms, span(0, 9), span(1, 19)).map(line => Text(line.text())) == [
+    "<div><i>1 Jan 1970 – 5 Jan 1970:</i> List 20.00 → 18.00 (volume volume, 10% off)</div>",
+    "<div><i>6 Jan 1970 – 10 Jan 1970, cases 1–9:</i> List 20.00 → 18.00 (volume volume, 10% off)</div>",
+    "<div><i>6 Jan 1970 – 10 Jan 1970, cases 10–19:</i> List 20.00 → 18.00 (promotion promotion, 2.00 off)</div>",
+  ]
 }

@@ -71,7 +71,7 @@ pub fn Span.split(self, cuts: [Int]) -> List<Span> {
   }
 
   var pieces = List<Span>(), start = @first
-  in_order = cuts.sorted()
+  in_order = cuts.filter(cut => @first < cut <= @last).sorted()
   for at, cut in in_order {
     invariant every seen in in_order[..at] { seen <= start or seen > @last }
     invariant every piece in pieces {
