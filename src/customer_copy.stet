@@ -25,7 +25,7 @@ pub fn table_of(book: Book) -> Table {
 }
 
 // Costs, other customers and deals that aren't meant for this customer make no difference to their
-// page, or even to whether they get one.
+// page. main.stet claims that this page is what's saved under their name.
 pub proof fn shows_nothing_private(a: Wholesaler, b: Wholesaler, customer: Customer, days: Span) {
   require a.products == b.products, a.combinations == b.combinations
   require a.deals.filter(deal => is_meant_for(deal, customer))
@@ -34,6 +34,8 @@ pub proof fn shows_nothing_private(a: Wholesaler, b: Wholesaler, customer: Custo
   claim identical(page_for(a, customer, days), page_for(b, customer, days))
 }
 
-fn page_for(wholesaler: Wholesaler, customer: Customer, days: Span) -> Html? {
+// This is none if the book is refused. Only claims call it, since main makes one book for both
+// copies.
+pub fn page_for(wholesaler: Wholesaler, customer: Customer, days: Span) -> Html? {
   page(Book.new(wholesaler.account(customer), days) catch _ { return none })
 }

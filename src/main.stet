@@ -39,6 +39,19 @@ Options is cli.Cli {
 // Each case holds the message for the user.
 type Failure = bad_input(Text) | cannot_read(Text) | cannot_write(Text)
 
+// Nothing is written except by `write_books`, so its claims cover all that a run saves.
+claim never uses files except [files.read, write_books]
+
+// The books are for the data that was read, and for the customers and dates that were asked for.
+claim before write_books(_, seller, customers, days) {
+  (last load returned loaded and identical(loaded, seller))
+    and any cli.read<Options>(_, _, _, _, _) returned options {
+      days.first == options.from.day_number()
+        and days.last == options.to.day_number()
+        and customers == seller.customers.filter(customer => is_chosen(customer, options.customers))
+    }
+}
+
 fn load(folder: Path) -> Wholesaler {
   input.read(file => io.read_text("{folder}/{file}")) catch e {
     fail match e {
@@ -49,7 +62,17 @@ fn load(folder: Path) -> Wholesaler {
 }
 
 // With no ids, everyone is chosen.
+spec fn is_chosen(customer: Customer, ids: [Text]) -> Bool { ids.size == 0 or ids.has(customer.id) }
+
 fn choose(customers: [Customer], ids: [Text]) -> List<Customer> {
+  claim fails == any id in ids {
+    every customer in customers { customer.id != id }
+  }
+
+  claim if succeeds {
+    result == customers.filter(customer => is_chosen(customer, ids))
+  }
+
   for id in ids {
     if not customers.any(customer => customer.id == id) {
       fail Failure.bad_input("--customer \"{id}\" isn't in customers.csv")
@@ -69,13 +92,44 @@ fn book_for(account: Account, days: Span) -> Book {
 }
 
 fn add_page(edit tree: file_trees.TreeWriter, name: Str, page: Html) {
+  claim before file_trees.TreeWriter.add_file(_, file) { file == name }
+  claim if succeeds { file_trees.TreeWriter.add_file returned _ }
+
   tree.add_file(name, fill: add => add(page.text()))
 }
 
-// The folder appears whole or not at all, so it never mixes the books of two runs. Returns warnings
-// about prices below cost.
-fn write_books(out: cli.File, seller: Wholesaler, customers: [Customer], days: Span) -> List<Text> {
-  var warnings = List<Text>()
+// The folder appears whole or not at all, so it never mixes the books of two runs. Returns how many
+// products each customer can buy below cost.
+fn write_books(out: cli.File, seller: Wholesaler, customers: [Customer], days: Span) -> List<Int> {
+  // Each file is one customer's page or the representative's copy of it, under the name for that.
+  // `shows_nothing_private` says what `page_for` can't depend on.
+  claim never uses files except [file_trees.save_tree_with, add_page]
+  claim before add_page(_, name, page) {
+    any customer in customers {
+      (name == "customers/{customer.id}.html"
+          and identical(customer_copy.page_for(seller, customer, days), page))
+        or (name == "representatives/{customer.id}.confidential.html"
+          and identical(copy_for(seller, customer, days), page))
+    }
+  }
+
+  // Nobody is left out.
+  claim if succeeds {
+    every customer in customers {
+      add_page(name: "customers/{customer.id}.html") returned _
+        and add_page(name: "representatives/{customer.id}.confidential.html") returned _
+    }
+  }
+
+  // The data is only blamed if a book was refused.
+  claim if fails :bad_input(_) { Book.new failed _ }
+
+  claim if succeeds {
+    result.size == customers.size
+      and every at, customer in customers { losses_for(seller, customer, days) == result[at] }
+  }
+
+  var losses = List<Int>()
   options = system.TreeOptions {
     max_total_bytes: Size.largest(),
     max_entries: Size.largest(),
@@ -92,26 +146,58 @@ fn write_books(out: cli.File, seller: Wholesaler, customers: [Customer], days: S
       // The name differs from the customer's file, so that it isn't sent to them by mistake.
       confidential = representative_copy.page(book, account, seller.costs)
       add_page(edit tree, "representatives/{customer.id}.confidential.html", confidential)
-
-      losses = margins.count_products_below_cost(book, seller.costs)
-      if losses > 0 {
-        warnings.push("{customer.id} can buy {losses.with_noun("product", "products")} below cost")
-      }
+      losses.push(margins.count_products_below_cost(book, seller.costs))
     }
   }) catch error.Error(e) {
     hint = if e.code == "exists" { ". --out has to be a new or empty folder" } else { "" }
     fail Failure.cannot_write("can't write {out.text()}: {e}{hint}")
   }
 
-  warnings
+  losses
+}
+
+// Like `page_for`, these two are for claims, and are none if the book is refused.
+fn copy_for(seller: Wholesaler, customer: Customer, days: Span) -> Html? {
+  account = seller.account(customer)
+  representative_copy.page(Book.new(account, days) catch _ { return none }, account, seller.costs)
+}
+
+fn losses_for(seller: Wholesaler, customer: Customer, days: Span) -> Int? {
+  book = Book.new(seller.account(customer), days) catch _ { return none }
+  margins.count_products_below_cost(book, seller.costs)
+}
+
+fn warn_of_loss(id: Str, count: Int) {
+  io.print_error("warning: {id} can buy {count.with_noun("product", "products")} below cost")
+}
+
+fn warn_of_losses(customers: [Customer], losses: [Int]) {
+  require losses.size == customers.size
+  claim before warn_of_loss(id, count) {
+    count > 0 and any at, customer in customers { customer.id == id and losses[at] == count }
+  }
+
+  claim every at, customer in customers {
+    losses[at] <= 0 or warn_of_loss(customer.id, losses[at]) called
+  }
+
+  for at, customer in customers {
+    if losses[at] > 0 { warn_of_loss(customer.id, losses[at]) }
+  }
 }
 
 fn run(options: Options) {
+  // The warnings are for the books that were written.
+  claim if succeeds { warn_of_losses called }
+  claim before warn_of_losses(customers, losses) {
+    any write_books(_, _, written, _) returned counts { written == customers and counts == losses }
+  }
+
   seller = load(options.folder.path())
   days = Span { first: options.from.day_number(), last: options.to.day_number() }
   customers = choose(seller.customers, options.customers)
-  warnings = write_books(options.out, seller, customers, days)
-  for warning in warnings { io.print_error("warning: {warning}") }
+  losses = write_books(options.out, seller, customers, days)
+  warn_of_losses(customers, losses)
   Console.print(
     "Wrote books for {customers.size.with_noun("customer", "customers")} to {options.out.text()}"
   )
