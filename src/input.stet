@@ -49,6 +49,12 @@ const latest_day = time.Date { year: 9999, month: 12, day: 31 }.day_number()
 // `contents` gives the text of the file with that name. Stops at the first file that has problems,
 // since they would cause false ones in those that refer to it.
 pub fn read<E>(contents: fn(Str) -> Text fails E) -> Wholesaler {
+  claim if succeeds { have_own_costs(result.products, result.costs) }
+  claim if succeeds { have_own_files(result.customers) }
+  claim if succeeds {
+    every combination in result.combinations { combination.kinds.all_distinct(kind => kind) }
+  }
+
   (products, costs) = read_catalog(contents(catalog_layout.file))
   customers = read_customers(contents(customers_layout.file))
   combinations = read_combinations(contents(combinations_layout.file))
@@ -67,9 +73,26 @@ pub fn read<E>(contents: fn(Str) -> Text fails E) -> Wholesaler {
   Wholesaler { products, costs, customers, deals, combinations }
 }
 
+// Each product has a cost, and no other product has its code.
+spec fn have_own_costs(products: [Product], costs: Map<Text, Price>) -> Bool {
+  products.all_distinct(product => product.code)
+    and every product in products { costs.has(product.code) }
+}
+
+// No two ids are the same, even on a disk that ignores case.
+spec fn have_own_files(customers: [Customer]) -> Bool {
+  every later, customer in customers {
+    every at in 0..later { customers[at].id.lower_ascii() != customer.id.lower_ascii() }
+  }
+}
+
 fn read_catalog(text: Str) -> (List<Product>, Map<Text, Price>) {
+  claim if succeeds { have_own_costs(result.0, result.1) }
+
   var products = List<Product>(), costs = Map<Text, Price>()
   catalog_layout.each_row(text, row => {
+    invariant have_own_costs(products, costs)
+
     product = Product {
       code: row.text("product"),
       name: row.text("name"),
@@ -93,8 +116,13 @@ fn read_catalog(text: Str) -> (List<Product>, Map<Text, Price>) {
 // An id names the customer's files, and some disks ignore case, where two ids that only differ in
 // it would share a book.
 fn read_customers(text: Str) -> List<Customer> {
+  claim if succeeds { have_own_files(result) }
+
   var customers = List<Customer>(), file_names = Set<Text>()
   customers_layout.each_row(text, row => {
+    invariant have_own_files(customers)
+    invariant every customer in customers { file_names.has(customer.id.lower_ascii()) }
+
     id = row.text("customer")
     if not id.bytes.all(byte => byte.is_letter() or byte.is_digit() or byte is '-' | '_') {
       fail row.refusal("customer", "may only have the letters A to Z, digits, - and _")
@@ -117,6 +145,10 @@ fn read_customers(text: Str) -> List<Customer> {
 }
 
 fn read_combinations(text: Str) -> List<Combination> {
+  claim if succeeds {
+    every combination in result { combination.kinds.all_distinct(kind => kind) }
+  }
+
   var combinations = List<Combination>()
   combinations_layout.each_row(text, row => {
     kinds = row.text("kinds").split('+').map(kind => Text(kind.trim()))
