@@ -91,8 +91,6 @@ fn read_catalog(text: Str) -> (List<Product>, Map<Text, Price>) {
 
   var products = List<Product>(), costs = Map<Text, Price>()
   catalog_layout.each_row(text, row => {
-    invariant have_own_costs(products, costs)
-
     product = Product {
       code: row.text("product"),
       name: row.text("name"),
@@ -120,7 +118,6 @@ fn read_customers(text: Str) -> List<Customer> {
 
   var customers = List<Customer>(), file_names = Set<Text>()
   customers_layout.each_row(text, row => {
-    invariant have_own_files(customers)
     invariant every customer in customers { file_names.has(customer.id.lower_ascii()) }
 
     id = row.text("customer")

@@ -85,6 +85,7 @@ pub proof fn counts_every_loss(
   require days.has(day), cases >= 1, terms.gives(day, cases, price), price < cost
   claim has_step_below(ladder, cost)
 
+  // Some period has the day, one of its steps has the quantity, and that step has this price.
   spans.covers_just(ladder, days.first, days.last)
   if ladder.first_where(period => period.span.has(day)) is some(period) {
     spans.covers_just(period.value, 1, ladders.no_limit)

@@ -43,15 +43,8 @@ pub fn rows_of(entry: Entry) -> List<Row> {
   product = entry.product
   row_count = entry.ladder.sum(period => period.value.size)
   var rows = List<Row>()
-  for done, period in entry.ladder {
-    invariant rows.map(row => (row.days, row.step))
-      == entry.ladder[..done].flat_map(past => past.value.map(step => (past.span, step)))
-
-    spec before = rows.map(row => (row.days, row.step))
+  for period in entry.ladder {
     for at, step in period.value {
-      invariant rows.map(row => (row.days, row.step))
-        == before + period.value[..at].map(seen => (period.span, seen))
-
       name: Html = if rows.is_empty() {
         "<th rowspan='{row_count}'>{product.name}<small>{product.code}, case of {product.case_size}</small></th>"
       } else {
@@ -78,6 +71,7 @@ pub fn step_cells(step: Step) -> Html {
 // For each product, the cells of each of its rows.
 pub type Table = List<List<Html>>
 
+// The page has just these rows after its headings, in this order.
 pub spec fn ends_with_table(page: Html, table: Table) -> Bool {
   opaque
   page.text().bytes.ends_with(table.flat_map(rows => body_text(rows)) + "</table>\n</html>\n".bytes)

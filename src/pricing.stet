@@ -124,6 +124,8 @@ pub fn Terms.combined(self, day: Int, cases: Int, kinds: [Text]) -> Quote {
 
     spec before = quote.price
     quote.use_best(@offers, day, cases, kind)
+
+    // That's still so with this kind added, whether or not a choice uses it.
     prove every used: List<Offer> {
       if @are_in_force(day, cases, used) and follows(used, kinds[..at + 1]) {
         quote.price <= price_after(@list_price, used)
@@ -202,8 +204,6 @@ pub fn Terms.quote(self, day: Int, cases: Int) -> Quote {
   spec single = best.price
   for at, combination in @combinations {
     invariant best.price <= single
-    invariant if best.row is some(row) { @is_first_row(day, cases, best, row) }
-    invariant if best.row is none { @is_first_single(day, cases, best) }
     invariant @allows(day, cases, best.used) and best.price == price_after(@list_price, best.used)
     invariant every seen in @combinations[..at] {
       @is_lowest_for(day, cases, seen.kinds, best.price)

@@ -51,7 +51,6 @@ pub fn find(terms: Terms, days: Span, quantities: Span) -> List<Run<List<Reason>
   pieces = terms.steady_days(days)
   for at, piece in pieces {
     invariant tile(periods, days.first, if at == 0 { days.first - 1 } else { pieces[at - 1].last })
-    invariant are_merged(periods)
 
     reasons = find_on(terms, piece.first, quantities)
     prove every day: Int {

@@ -35,6 +35,7 @@ pub fn table_of(book: Book, account: Account, costs: Map<Text, Price>) -> Table 
 }
 
 fn rows_of(entry: Entry, terms: Terms, cost: Price) -> List<Html> {
+  // Each row is the customer's, followed by the margin at its price and the reasons for its step.
   claim result.size == pages.rows_of(entry).size
   claim every at, row in pages.rows_of(entry) {
     result[at].text().bytes

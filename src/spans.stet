@@ -74,9 +74,6 @@ pub fn Span.split(self, cuts: [Int]) -> List<Span> {
   in_order = cuts.filter(cut => @first < cut <= @last).sorted()
   for at, cut in in_order {
     invariant every seen in in_order[..at] { seen <= start or seen > @last }
-    invariant every piece in pieces {
-      every other in in_order { not (piece.first < other <= piece.last) }
-    }
 
     if start < cut <= @last {
       pieces.push(Span { first: start, last: cut - 1 })

@@ -81,10 +81,10 @@ fn first_within(
   earlier = kinds[..kinds.size - 1]
   best = terms.combined(day, cases, earlier)
   if apply_all(later, best.price) <= price {
-    prove reaches(best.used, terms, day, cases, earlier, later, price)
     return first_within(terms, day, cases, earlier, later, price)
   }
 
+  // This kind can't be left out, so the search below finds an offer of it.
   prove every used: List<Offer> {
     if reaches(used, terms, day, cases, kinds, later, price) {
       not follows(used, earlier)
@@ -104,21 +104,16 @@ fn first_within(
 
   chosen = terms.offers[at]
   rest = [chosen.effect] + later
-  prove reaches(best.used, terms, day, cases, earlier, rest, price)
   start = first_within(terms, day, cases, earlier, rest, price)
-  prove reaches(start + [chosen], terms, day, cases, kinds, later, price)
   prove every rival: List<Offer> {
     if reaches(rival, terms, day, cases, kinds, later, price) {
       start + [chosen] == rival or goes_before_within(start + [chosen], rival, kinds, terms)
     }
   } by {
+    // A rival ends with this kind too: either with a later offer, or with the same one after a
+    // later start.
     needs_last_kind(start + [chosen], terms, day, cases, kinds, later, price, best.price)
     needs_last_kind(rival, terms, day, cases, kinds, later, price, best.price)
-    last = rival[rival.size - 1]
-    prove position(chosen, terms) <= at
-    prove position(last, terms) >= at
-    prove if last != chosen { position(chosen, terms) < position(last, terms) }
-    prove rival == rival[..rival.size - 1] + [last]
   }
 
   start + [chosen]
@@ -164,6 +159,7 @@ proof fn needs_last_kind(
   }
 }
 
+// The offers may be used under these kinds, and the `later` effects take them down to `price`.
 spec fn reaches(
   used: [Offer],
   terms: Terms,
@@ -188,7 +184,6 @@ proof fn all_keep_order(effects: [Effect], low: Price, high: Price) {
   claim after_all(effects, low) <= after_all(effects, high)
 
   if effects.first() is some(first) {
-    keeps_order(first, low, high)
     all_keep_order(effects[1..], first.applied_to(low), first.applied_to(high))
   }
 }
@@ -205,13 +200,6 @@ pub proof fn one_first_choice(a: List<Offer>, b: List<Offer>, terms: Terms, day:
   require is_first_choice(a, terms, day, cases), is_first_choice(b, terms, day, cases)
   claim a == b
 
-  pricing.one_price(
-    terms,
-    day,
-    cases,
-    price_after(terms.list_price, a),
-    price_after(terms.list_price, b),
-  )
   if first_row(a, terms) is some(row) { goes_one_way(a, b, terms.combinations[row].kinds, terms) }
 }
 
@@ -229,9 +217,6 @@ pub proof fn every_offer_counts(used: List<Offer>, terms: Terms, day: Int, cases
   if first_row(used, terms) is some(row) {
     fewer_go_first(used, at, terms.combinations[row].kinds, terms)
   }
-
-  prove terms.allows(day, cases, used.without(at))
-  prove not goes_before(used, used.without(at), terms)
 }
 
 proof fn fewer_go_first(used: [Offer], at: Int, kinds: [Text], terms: Terms) {
@@ -244,8 +229,5 @@ proof fn fewer_go_first(used: [Offer], at: Int, kinds: [Text], terms: Terms) {
     fewer_go_first(used, at, earlier, terms)
   } else if at < used.size - 1 {
     fewer_go_first(used[..used.size - 1], at, earlier, terms)
-    prove used.without(at)[..used.size - 2] == used[..used.size - 1].without(at)
-  } else {
-    prove used.without(at) == used[..used.size - 1]
   }
 }

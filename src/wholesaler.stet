@@ -163,6 +163,7 @@ pub proof fn terms_are_in_order(wholesaler: Wholesaler, customer: Customer, prod
         + own_offers(deals, customer, :everything, product)
   }
 
+  // Each of the three parts is one of the account's groups, which keep the order of the deals.
   if wholesaler.account(customer).terms(product) returns _ {
     scope_is_in_order(wholesaler, customer, :product(product.code), product)
     scope_is_in_order(wholesaler, customer, :everything, product)
