@@ -39,7 +39,8 @@ SPEC.md leaves these open. Each has the answer that the program uses today.
   merged as prices are: neighboring quantities with the same reason share a line, and so do
   neighboring dates if all of their reasons are the same. Rows with the same id, kind and effect are
   one reason.
-- A margin's percentage is of the price, to one decimal.
+- A margin's percentage is of the price, to one decimal, and a half is rounded away from zero.
+- The warning counts a product once, however many of its prices in the book are below its cost.
 - Every customer, group, product, category and kind that a file refers to has to exist, with the same
   capitals. So a group needs a member, and a kind in combinations.csv other than `contract` needs a
   row in discounts.csv, even an expired one.

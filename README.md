@@ -52,21 +52,49 @@ before it left, and a percentage is rounded to the cent each time. A kind that c
 needs a row to itself. [NOTES.md](NOTES.md) has the finer points, and the open questions.
 
 ## What's proved
-These hold for the data once it's been read, and for the ladders before they're laid out as a page.
+These hold for the data once it's been read. They're about runs that finish, and don't rule out a
+crash.
+
+**Prices**
 - A step's price is the lowest that the rules allow, on each of its days and for each of its
   quantities. Just the deals for that customer and product count, and none of them is left out.
 - Each day of the book and each quantity has exactly one price.
 - Neighboring steps have different prices, and neighboring periods differ in some price.
 - No price is above the list price or a contract's price that's in force, and ordering more never
   raises it.
-- The deals that are found as a reason may be used together, and lead to the price that the rules give.
-- A customer's finished page is the same whatever the costs, the other customers and the deals that
-  aren't meant for them.
+- A book is only refused if the rules give 0.00 for some product and quantity, on one of its days.
 
-That no price is 0.00 is checked on every run, which otherwise writes nothing.
+**Reasons and margins**
+- Each day and quantity of a step has one reason. Its deals may be used together and lead to the
+  price, and the price would be higher without any one of them.
+- Of the choices that give the same price, the reason is the first in NOTES.md's order. That the
+  deals are read in order, with contracts first, is only tested.
+- Neighboring quantities have different reasons, and neighboring dates differ in some reason.
+- A margin is the row's price less that product's cost, and its percentage is of the price, to the
+  nearest tenth.
+- A customer gets a warning just if some product's price is below its cost, for some day of the book
+  and some quantity. Its count is the number of those products.
+
+**Pages and files**
+- Both copies have one row for each step of each product, in order. The representative's row is the
+  customer's, byte for byte, followed by the cells for that step's cost, margin and reasons.
+- A customer's finished page is the same whatever the costs, the other customers and the deals that
+  aren't meant for them. That page is the only one that's handed over to be saved under their name.
+- A run that succeeds adds both copies for each customer that was asked for, for the dates that were
+  asked for, and no other file.
+- Data is only accepted if each product has its own code and a cost, no two customers' ids are the
+  same but for case, and no combination has a kind twice.
+
+That no price is 0.00 is checked on every run, which otherwise writes no book for anyone.
 
 ## What's only tested
-Reading the files, printing the ladders and reasons, the margins and warnings, putting each page in
-the right file, and that a crash or a failing disk leaves all of the books or none. test/model.py
-compares the written pages with a slow model of the rules, for each day and quantity.
+- Reading the files: that each cell becomes the right value, and that good files are accepted.
+- The text of the headings, the cells and the messages. That includes how a price or a date is
+  written, which rows a product's name and dates stand beside, the "below cost" mark, and turning the
+  reasons that were found into lines, with the price after each deal.
+- That the bytes of a page reach its file, and that a crash or a failing disk leaves all of the books
+  or none.
+
+test/model.py compares the written pages with a slow model of the rules, for each day and quantity:
+the prices, the margins, and which reasons are given and how they're merged.
 test/size.sh writes a year's books for 100 customers and 2,000 products, in about 12 seconds.
