@@ -110,3 +110,14 @@ test "a combination can't use a kind twice, or have a blank one" {
   expect refusal("combinations.csv", "promotion +")
     == `kinds "promotion +" needs a kind on each side of a +`
 }
+
+test "a space of any kind around a name is ignored, so it can't cost anyone a deal" {
+  space = each(" ", "\t", "\u{a0}", "\u{202f}", "\u{3000}")
+  bo = read_with("customers.csv", "bo,Bo,{space}cafes{space};{space}north{space}").customers[1]
+  expect bo.groups == ["cafes", "north"]
+  expect read_with("catalog.csv", "PEAS,Peas,6,1,2,cans{space}").products[1].category == "cans"
+  expect read_with("combinations.csv", "promotion{space}+{space}contract").combinations[1].kinds
+    == ["promotion", "contract"]
+  expect refusal("catalog.csv", "BEANS{space},More,6,1,2,") == `product "BEANS" is listed twice`
+  expect refusal("catalog.csv", "RICE,{space},6,1,2,") == "name is blank"
+}

@@ -18,6 +18,10 @@ test "a spreadsheet's byte-order mark, capitals, spaces, notes and empty rows ar
     == ["Ann", "Bo, Jr"]
 }
 
+test "no-break spaces are ignored like any others" {
+  expect names_in("\u{a0}name\u{a0}\n\u{a0}Ann\u{a0}Lee\u{a0}\n\u{a0}\n") == ["Ann\u{a0}Lee"]
+}
+
 test "missing and unknown columns are refused" {
   expect problems_in("nam,size\n") == [
     `a.csv: the column "name" is missing`,
