@@ -48,6 +48,7 @@ SPEC.md leaves these open. Each has the answer that the program uses today.
   differ just in case. Deals may share an id, as the lines of one contract do.
 - Amounts are whole cents, below a trillion, and only a cost may be 0.00. A percentage is above 0 and
   below 100, with at most two decimals.
-- Spaces around a cell, capitals in a column's name and rows with only a note are ignored.
+- Spaces of any kind around a cell or a name in a list, capitals in a column's name and rows with only
+  a note are ignored. But a space outside a cell's quotes isn't CSV, and is refused.
 - A run lists the bad rows of the first file that has any, and stops there.
 - The folder that holds `--out` has to exist, and `--out` can't be `.`.

@@ -2,6 +2,7 @@
 // found in another, since a misspelled one would silently cost a customer their discount.
 
 import time
+import unicode
 import ./money { Price }
 import ./offers { Effect }
 import ./pricing { Combination }
@@ -130,7 +131,7 @@ fn read_customers(text: Str) -> List<Customer> {
     }
 
     file_names.add(id.lower_ascii())
-    groups = (row.get("groups") else "").split(';').map(group => Text(group.trim()))
+    groups = (row.get("groups") else "").split(';').map(group => Text(unicode.trim(group)))
     customers.push(Customer {
       id,
       name: row.text("name"),
@@ -148,7 +149,7 @@ fn read_combinations(text: Str) -> List<Combination> {
 
   var combinations = List<Combination>()
   combinations_layout.each_row(text, row => {
-    kinds = row.text("kinds").split('+').map(kind => Text(kind.trim()))
+    kinds = row.text("kinds").split('+').map(kind => Text(unicode.trim(kind)))
     if kinds.has("") {
       fail row.refusal("kinds", "needs a kind on each side of a +")
     }

@@ -2,6 +2,7 @@
 
 import csv
 import time
+import unicode
 import ./money { Hundredths, Money, Percent, Price }
 import ./wholesaler { Count }
 
@@ -23,7 +24,7 @@ pub fn Layout.each_row(self, text: Str, handle: fn(Row) fails BadRow) {
   var problems = List<Text>()
   {
     var reader = csv.named_reader(text, ',')
-    reader.rename_columns(name => name.trim().lower_ascii())
+    reader.rename_columns(name => unicode.trim(name).lower_ascii())
     @check_columns(reader.names)
     while reader.next() {
       row = Row.new(reader.names, reader.row)
@@ -57,7 +58,7 @@ fn Layout.check_columns(self, names: [Text]) {
 fn Row.new(names: [Text], values: [Text]) -> Row {
   var cells = Map<Text, Text>()
   for at, name in names {
-    value = values[at].trim()
+    value = unicode.trim(values[at])
     if name != note_column and not value.is_empty() { cells[name] = value }
   }
 
