@@ -121,3 +121,16 @@ test "a space of any kind around a name is ignored, so it can't cost anyone a de
   expect refusal("catalog.csv", "BEANS{space},More,6,1,2,") == `product "BEANS" is listed twice`
   expect refusal("catalog.csv", "RICE,{space},6,1,2,") == "name is blank"
 }
+
+test "a group or a category can't be spelled two ways, since a deal would only reach one" {
+  differs = "only in capitals, or in how an accent was typed"
+  expect refusal("customers.csv", "bo,Bo,south;Cafes")
+    == "group \"Cafes\" differs from \"cafes\" {differs}"
+  expect refusal("customers.csv", "bo,Bo,caf\u{e9}s\ncy,Cy,cafe\u{301}s")
+    == "group \"cafe\u{301}s\" differs from \"caf\u{e9}s\" {differs}"
+  expect refusal("catalog.csv", "PEAS,Peas,6,1,2,CANS")
+    == "category \"CANS\" differs from \"cans\" {differs}"
+
+  expect refusal("customers.csv", "bo,Bo,cafes;cafes;caf\u{e9}s;Cans") == "accepted"
+  expect refusal("catalog.csv", "PEAS,Peas,6,1,2,cans\nTEA,Tea,6,1,2,Cafes") == "accepted"
+}
