@@ -56,6 +56,12 @@ pub fn read<E>(contents: fn(Str) -> Text fails E) -> Wholesaler {
     every combination in result.combinations { combination.kinds.all_distinct(kind => kind) }
   }
 
+  claim if succeeds {
+    every deal in result.deals {
+      reaches_whole_group(deal, result.customers) and reaches_whole_category(deal, result.products)
+    }
+  }
+
   (products, costs) = read_catalog(contents(catalog_layout.file))
   customers = read_customers(contents(customers_layout.file))
   combinations = read_combinations(contents(combinations_layout.file))
@@ -84,6 +90,29 @@ spec fn have_own_costs(products: [Product], costs: Map<Text, Price>) -> Bool {
 spec fn have_own_files(customers: [Customer]) -> Bool {
   every later, customer in customers {
     every at in 0..later { customers[at].id.lower_ascii() != customer.id.lower_ascii() }
+  }
+}
+
+// Whether a reader would take them for the same name.
+spec fn read_alike(a: Str, b: Str) -> Bool { unicode.name_key(a) == unicode.name_key(b) }
+
+// No customer who seems to be in the deal's group misses out on it.
+spec fn reaches_whole_group(deal: Deal, customers: [Customer]) -> Bool {
+  :group(named) = deal.audience else return true
+  every customer in customers {
+    every group in customer.groups {
+      if read_alike(group, named) { wholesaler.is_meant_for(deal, customer) }
+    }
+  }
+}
+
+// Nor does a product that seems to be in its category.
+spec fn reaches_whole_category(deal: Deal, products: [Product]) -> Bool {
+  :category(named) = deal.scope else return true
+  every product in products {
+    if product.category is some(category) and read_alike(category, named) {
+      wholesaler.is_about(deal, product)
+    }
   }
 }
 
