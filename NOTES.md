@@ -44,6 +44,7 @@ SPEC.md leaves these open. Each has the answer that the program uses today.
 - Every customer, group, product, category and kind that a file refers to has to exist, with the same
   capitals. So a group needs a member, and a kind in combinations.csv other than `contract` needs a
   row in discounts.csv, even an expired one.
+- Two groups, or two categories, can't differ just in capitals or in how an accent was typed.
 - A customer's id names their files, so it only has A to Z, a to z, digits, - and _, and two can't
   differ just in case. Deals may share an id, as the lines of one contract do.
 - Amounts are whole cents, below a trillion, and only a cost may be 0.00. A percentage is above 0 and

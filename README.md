@@ -84,6 +84,8 @@ crash.
   asked for, and no other file.
 - Data is only accepted if each product has its own code and a cost, no two customers' ids are the
   same but for case, and no combination has a kind twice.
+- In data that's accepted, nobody misses a group's deal, and no product a category's, because the name
+  has other capitals there, or an accent that was typed another way.
 
 That no price is 0.00 is checked on every run, which otherwise writes no book for anyone.
 

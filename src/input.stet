@@ -8,6 +8,7 @@ import ./offers { Effect }
 import ./pricing { Combination }
 import ./sheets { BadRow, BadSheet, Layout, Row }
 import ./spans { Span }
+import ./spellings { Spellings, read_alike }
 import ./wholesaler { Audience, Customer, Deal, Minimum, Product, Scope, Wholesaler }
 
 const deal_columns: List<Text> = [
@@ -69,10 +70,14 @@ pub fn read<E>(contents: fn(Str) -> Text fails E) -> Wholesaler {
 
   var deals = List<Deal>()
   contracts_layout.each_row(contents(contracts_layout.file), row => {
+    invariant every deal in deals { names.knows(deal) }
+
     deals.push(names.deal(row, contract_kind))
   })
 
   discounts_layout.each_row(contents(discounts_layout.file), row => {
+    invariant every deal in deals { names.knows(deal) }
+
     deals.push(names.deal(row, names.kind(row)))
   })
 
@@ -92,9 +97,6 @@ spec fn have_own_files(customers: [Customer]) -> Bool {
     every at in 0..later { customers[at].id.lower_ascii() != customer.id.lower_ascii() }
   }
 }
-
-// Whether a reader would take them for the same name.
-spec fn read_alike(a: Str, b: Str) -> Bool { unicode.name_key(a) == unicode.name_key(b) }
 
 // No customer who seems to be in the deal's group misses out on it.
 spec fn reaches_whole_group(deal: Deal, customers: [Customer]) -> Bool {
@@ -116,11 +118,36 @@ spec fn reaches_whole_category(deal: Deal, products: [Product]) -> Bool {
   }
 }
 
+spec fn groups_have_one_spelling(customers: [Customer]) -> Bool {
+  every customer in customers {
+    every other in customers {
+      every a in customer.groups {
+        every b in other.groups { a == b or not read_alike(a, b) }
+      }
+    }
+  }
+}
+
+spec fn categories_have_one_spelling(products: [Product]) -> Bool {
+  every product in products {
+    every other in products {
+      if product.category is some(a) and other.category is some(b) {
+        a == b or not read_alike(a, b)
+      }
+    }
+  }
+}
+
 fn read_catalog(text: Str) -> (List<Product>, Map<Text, Price>) {
   claim if succeeds { have_own_costs(result.0, result.1) }
+  claim if succeeds { categories_have_one_spelling(result.0) }
 
-  var products = List<Product>(), costs = Map<Text, Price>()
+  var products = List<Product>(), costs = Map<Text, Price>(), categories = Spellings.new("category")
   catalog_layout.each_row(text, row => {
+    invariant every product in products {
+      if product.category is some(category) { categories.has(category) }
+    }
+
     product = Product {
       code: row.text("product"),
       name: row.text("name"),
@@ -134,6 +161,7 @@ fn read_catalog(text: Str) -> (List<Product>, Map<Text, Price>) {
       fail row.refusal("category", "is reserved for deals on the whole catalog")
     }
 
+    if product.category is some(category) { categories.add(category) }
     costs[product.code] = row.amount("cost")
     products.push(product)
   })
@@ -145,10 +173,14 @@ fn read_catalog(text: Str) -> (List<Product>, Map<Text, Price>) {
 // it would share a book.
 fn read_customers(text: Str) -> List<Customer> {
   claim if succeeds { have_own_files(result) }
+  claim if succeeds { groups_have_one_spelling(result) }
 
-  var customers = List<Customer>(), file_names = Set<Text>()
+  var customers = List<Customer>(), file_names = Set<Text>(), all_groups = Spellings.new("group")
   customers_layout.each_row(text, row => {
     invariant every customer in customers { file_names.has(customer.id.lower_ascii()) }
+    invariant every customer in customers {
+      every group in customer.groups { all_groups.has(group) }
+    }
 
     id = row.text("customer")
     if not id.bytes.all(byte => byte.is_letter() or byte.is_digit() or byte is '-' | '_') {
@@ -160,12 +192,18 @@ fn read_customers(text: Str) -> List<Customer> {
     }
 
     file_names.add(id.lower_ascii())
-    groups = (row.get("groups") else "").split(';').map(group => Text(unicode.trim(group)))
-    customers.push(Customer {
-      id,
-      name: row.text("name"),
-      groups: groups.filter(group => group != ""),
-    })
+    listed = (row.get("groups") else "").split(';').map(group => Text(unicode.trim(group)))
+    groups = listed.filter(group => group != "")
+    for at, group in groups {
+      invariant every seen in groups[..at] { all_groups.has(seen) }
+      invariant every customer in customers {
+        every seen in customer.groups { all_groups.has(seen) }
+      }
+
+      all_groups.add(group)
+    }
+
+    customers.push(Customer { id, name: row.text("name"), groups })
   })
 
   customers
@@ -194,6 +232,18 @@ fn read_combinations(text: Str) -> List<Combination> {
 type Names { audiences: Set<Audience>, scopes: Set<Scope>, kinds: Set<Text> }
 
 fn Names.new(products: [Product], customers: [Customer], combinations: [Combination]) -> Names {
+  claim every group: Text {
+    if result.audiences.has(:group(group)) {
+      any customer in customers { customer.groups.has(group) }
+    }
+  }
+
+  claim every category: Text {
+    if result.scopes.has(:category(category)) {
+      any product in products { product.category == category }
+    }
+  }
+
   var names = Names { audiences: Set(), scopes: Set(), kinds: Set() }
   for customer in customers {
     names.audiences.add(:customer(customer.id))
@@ -209,7 +259,14 @@ fn Names.new(products: [Product], customers: [Customer], combinations: [Combinat
   names
 }
 
+spec fn Names.knows(self, deal: Deal) -> Bool {
+  (deal.audience is :everyone or @audiences.has(deal.audience))
+    and (deal.scope is :everything or @scopes.has(deal.scope))
+}
+
 fn Names.deal(self, row: Row, kind: Str) -> Deal {
+  claim if succeeds { @knows(result) }
+
   Deal {
     id: row.text("id"),
     kind,
