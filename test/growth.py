@@ -1,0 +1,46 @@
+#!/usr/bin/env python3
+"""Checks that the built program, $PROGRAM, doesn't slow down much faster than its data grows.
+
+It compares one large run with eight that are an eighth of its size. It only counts the processor's
+time, so that neither the machine's speed nor its disk matters.
+"""
+import os
+import resource
+import shutil
+import subprocess
+
+PARTS = 8
+MAX_SLOWDOWN = 3  # Work that's in step with the data gives about 1, and its square gives 8.
+
+
+def write_data(customers):
+    """Each customer has a contract with five tiers on each of four products."""
+    files = {
+        "catalog": ["product,name,case_size,cost,list_price"]
+        + [f"P{p},Product,6,10.00,30.00" for p in range(4)],
+        "customers": ["customer,name"] + [f"shop{c},Shop" for c in range(customers)],
+        "contracts": ["id,customer,product,price,min_cases"]
+        + [f"C{c},shop{c},P{p},{25 - tier},{1 + 10 * tier}"
+           for c in range(customers) for p in range(4) for tier in range(5)],
+        "discounts": ["id,kind"],
+        "combinations": ["kinds"],
+    }
+    os.makedirs("growth", exist_ok=True)
+    for name, lines in files.items():
+        with open(f"growth/{name}.csv", "w") as file:
+            file.write("\n".join(lines) + "\n")
+
+
+def seconds_for(customers, runs):
+    write_data(customers)
+    before = resource.getrusage(resource.RUSAGE_CHILDREN).ru_utime
+    for _ in range(runs):
+        subprocess.run([os.environ["PROGRAM"], "growth", "--from=2027-01-01", "--to=2027-12-31",
+                        "--out=growth/out"], check=True, stdout=subprocess.DEVNULL)
+        shutil.rmtree("growth/out")
+    return resource.getrusage(resource.RUSAGE_CHILDREN).ru_utime - before
+
+
+slowdown = seconds_for(4000, runs=1) / seconds_for(4000 // PARTS, runs=PARTS)
+print(f"the customers took {slowdown:.1f} times as long together as in {PARTS} parts")
+assert slowdown < MAX_SLOWDOWN
