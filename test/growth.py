@@ -13,15 +13,18 @@ PARTS = 8
 MAX_SLOWDOWN = 3  # Work that's in step with the data gives about 1, and its square gives 8.
 
 
-def write_data(customers):
-    """Each customer has a contract with five tiers on each of four products."""
+def write_data(customers=1, products=4, audience="customer", scope="product"):
+    """Each customer has a contract with five tiers on each product.
+
+    They each have a group to themselves, and each product a category, which the contract may name.
+    """
     files = {
-        "catalog": ["product,name,case_size,cost,list_price"]
-        + [f"P{p},Product,6,10.00,30.00" for p in range(4)],
-        "customers": ["customer,name"] + [f"shop{c},Shop" for c in range(customers)],
-        "contracts": ["id,customer,product,price,min_cases"]
+        "catalog": ["product,name,category,case_size,cost,list_price"]
+        + [f"P{p},Product,P{p},6,10.00,30.00" for p in range(products)],
+        "customers": ["customer,name,groups"] + [f"shop{c},Shop,shop{c}" for c in range(customers)],
+        "contracts": [f"id,{audience},{scope},price,min_cases"]
         + [f"C{c},shop{c},P{p},{25 - tier},{1 + 10 * tier}"
-           for c in range(customers) for p in range(4) for tier in range(5)],
+           for c in range(customers) for p in range(products) for tier in range(5)],
         "discounts": ["id,kind"],
         "combinations": ["kinds"],
     }
@@ -31,8 +34,8 @@ def write_data(customers):
             file.write("\n".join(lines) + "\n")
 
 
-def seconds_for(customers, runs):
-    write_data(customers)
+def seconds_for(runs, **shape):
+    write_data(**shape)
     before = resource.getrusage(resource.RUSAGE_CHILDREN).ru_utime
     for _ in range(runs):
         subprocess.run([os.environ["PROGRAM"], "growth", "--from=2027-01-01", "--to=2027-12-31",
@@ -41,6 +44,14 @@ def seconds_for(customers, runs):
     return resource.getrusage(resource.RUSAGE_CHILDREN).ru_utime - before
 
 
-slowdown = seconds_for(4000, runs=1) / seconds_for(4000 // PARTS, runs=PARTS)
-print(f"the customers took {slowdown:.1f} times as long together as in {PARTS} parts")
-assert slowdown < MAX_SLOWDOWN
+slowdowns = []
+for rows, count, naming in [
+    ("customers", 4000, {"audience": "customer"}),
+    ("customers", 4000, {"audience": "group"}),
+    ("products", 16000, {"scope": "product"}),
+    ("products", 16000, {"scope": "category"}),
+]:
+    together = seconds_for(1, **{rows: count}, **naming)
+    slowdowns.append(together / seconds_for(PARTS, **{rows: count // PARTS}, **naming))
+    print(f"{rows}, {naming}: {slowdowns[-1]:.1f} times as long together as in {PARTS} parts")
+assert max(slowdowns) < MAX_SLOWDOWN
