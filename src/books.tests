@@ -1,6 +1,6 @@
 import ./offers { Effect }
 import ./samples { span }
-import ./wholesaler { Customer, Deal, Wholesaler }
+import ./wholesaler { Customer, Deal, Deals, Wholesaler }
 
 // A book for days 1 to 30, with one deal that starts on day 10 and at 5 cases.
 fn book_with(effect: Effect, last_day: Int = 30) -> Book {
@@ -24,7 +24,7 @@ fn book_with(effect: Effect, last_day: Int = 30) -> Book {
     products,
     costs: Map(),
     customers: [ann],
-    deals: [deal],
+    deals: Deals([deal]),
     combinations: [],
   }
 

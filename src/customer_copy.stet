@@ -28,10 +28,12 @@ pub fn table_of(book: Book) -> Table {
 // page. main.stet claims that this page is what's saved under their name.
 pub proof fn shows_nothing_private(a: Wholesaler, b: Wholesaler, customer: Customer, days: Span) {
   require a.products == b.products, a.combinations == b.combinations
-  require a.deals.filter(deal => is_meant_for(deal, customer))
-    == b.deals.filter(deal => is_meant_for(deal, customer))
+  require a.deals.all.filter(deal => is_meant_for(deal, customer))
+    == b.deals.all.filter(deal => is_meant_for(deal, customer))
 
-  claim identical(page_for(a, customer, days), page_for(b, customer, days))
+  claim if a.account(customer) returns _ and b.account(customer) returns _ {
+    identical(page_for(a, customer, days), page_for(b, customer, days))
+  }
 }
 
 // This is none if the book is refused. Only claims call it, since main makes one book for both

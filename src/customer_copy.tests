@@ -1,5 +1,5 @@
 import ./samples { span }
-import ./wholesaler { Deal, Product }
+import ./wholesaler { Deal, Deals, Product }
 
 test "a page has a row for each step, and escapes names" {
   shop = Customer { id: "ann", name: "Ann <&> Bo", groups: [] }
@@ -25,7 +25,7 @@ test "a page has a row for each step, and escapes names" {
     products: [product],
     costs: Map(),
     customers: [shop],
-    deals: [deal],
+    deals: Deals([deal]),
     combinations: [],
   }
 

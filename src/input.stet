@@ -9,7 +9,7 @@ import ./pricing { Combination }
 import ./sheets { BadRow, BadSheet, Layout, Row }
 import ./spans { Span }
 import ./spellings { Spellings, read_alike }
-import ./wholesaler { Audience, Customer, Deal, Minimum, Product, Scope, Wholesaler }
+import ./wholesaler { Audience, Customer, Deal, Deals, Minimum, Product, Scope, Wholesaler }
 
 const deal_columns: List<Text> = [
   "customer", "group", "product", "category", "price", "percent_off", "amount_off", "min_cases",
@@ -58,7 +58,7 @@ pub fn read<E>(contents: fn(Str) -> Text fails E) -> Wholesaler {
   }
 
   claim if succeeds {
-    every deal in result.deals {
+    every deal in result.deals.all {
       reaches_whole_group(deal, result.customers) and reaches_whole_category(deal, result.products)
     }
   }
@@ -82,7 +82,7 @@ pub fn read<E>(contents: fn(Str) -> Text fails E) -> Wholesaler {
   })
 
   names.check_kinds_are_used(deals)
-  Wholesaler { products, costs, customers, deals, combinations }
+  Wholesaler { products, costs, customers, deals: Deals(deals), combinations }
 }
 
 // Each product has a cost, and no other product has its code.

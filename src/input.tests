@@ -43,13 +43,15 @@ test "the files are read as they're written" {
   expect found.costs.get("BEANS") == 14.00
   expect found.customers == [Customer { id: "ann", name: "Ann's", groups: ["cafes", "north"] }]
   expect found.combinations == [Combination { kinds: ["contract", "promotion"] }]
-  expect found.deals.map(deal => "{deal.id} {deal.kind}")
+  expect found.deals.all.map(deal => "{deal.id} {deal.kind}")
     == ["C1 contract", "C1 contract", "P1 promotion"]
-  expect found.deals.map(deal => deal.audience) == [:customer("ann"), :group("north"), :everyone]
-  expect found.deals.map(deal => deal.scope) == [:product("BEANS"), :category("cans"), :everything]
-  expect found.deals.map(deal => deal.days) == [Span { first: 1, last: 30 }, always, always]
-  expect found.deals.map(deal => deal.minimum) == [:units(100), :cases(3), :cases(1)]
-  expect found.deals.map(deal => deal.effect)
+  expect found.deals.all.map(deal => deal.audience)
+    == [:customer("ann"), :group("north"), :everyone]
+  expect found.deals.all.map(deal => deal.scope)
+    == [:product("BEANS"), :category("cans"), :everything]
+  expect found.deals.all.map(deal => deal.days) == [Span { first: 1, last: 30 }, always, always]
+  expect found.deals.all.map(deal => deal.minimum) == [:units(100), :cases(3), :cases(1)]
+  expect found.deals.all.map(deal => deal.effect)
     == [:fixed_price(18.00), :percent_off(2.5), :amount_off(0.50)]
 }
 

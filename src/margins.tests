@@ -1,5 +1,5 @@
 import ./samples { span }
-import ./wholesaler { Customer, Deal, Product, Wholesaler }
+import ./wholesaler { Customer, Deal, Deals, Product, Wholesaler }
 
 test "a percentage that's halfway is rounded away from zero" {
   expect Margin.new(20.00, 19.99).percent == 0.1
@@ -25,7 +25,7 @@ fn count_with(rice_cost: Price, salt_cost: Price) -> Int {
   }
 
   costs: Map<Text, Price> = Map.of_pairs([("SALT", salt_cost), ("RICE", rice_cost)])
-  seller = Wholesaler { products, costs, customers: [ann], deals: [deal], combinations: [] }
+  seller = Wholesaler { products, costs, customers: [ann], deals: Deals([deal]), combinations: [] }
   count_products_below_cost(Book.new(seller.account(ann), span(1, 30)), costs)
 }
 

@@ -27,11 +27,15 @@ pub data Deal {
   effect: Effect,
 }
 
+// Deals in the order that they were written, and where each audience's are among them.
+pub type Deals { pub readonly all: List<Deal>, positions: Map<Audience, List<Int>> }
+  claim is_index(@positions, @all)
+
 pub data Wholesaler {
   products: List<Product>,
   costs: Map<Text, Price>,  // The cost of a case, by product code.
   customers: List<Customer>,
-  deals: List<Deal>,
+  deals: Deals,
   combinations: List<Combination>,
 }
 
@@ -55,20 +59,81 @@ pub spec fn is_about(deal: Deal, product: Product) -> Bool {
     or (deal.scope is :category(category) and product.category == category)
 }
 
-fn Audience.includes(self, customer: Customer) -> Bool {
-  match self {
-    :everyone => true
-    :group(group) => customer.groups.has(group)
-    :customer(id) => id == customer.id
+spec fn is_index(positions: Map<Audience, List<Int>>, deals: [Deal]) -> Bool {
+  has_every_deal = every at, deal in deals {
+    positions.get(deal.audience) is some(found) and found.has(at)
+  }
+
+  has_every_deal and every audience, found in positions {
+    every at in found { 0 <= at < deals.size and deals[at].audience == audience }
+  }
+}
+
+pub fn Deals.new(take all: List<Deal>) -> Deals {
+  claim result.all == all
+
+  var positions = Map<Audience, List<Int>>()
+  for at, deal in all {
+    invariant is_index(positions, all[..at])
+
+    positions.get_or_insert(deal.audience, []).push(at)
+  }
+
+  Deals { all, positions }
+}
+
+fn Deals.positions_of(self, audience: Audience) -> [Int] {
+  claim every at: Int {
+    result.has(at) == (0 <= at < @all.size and @all[at].audience == audience)
+  }
+
+  @positions.get(audience) else []
+}
+
+// Takes no time for other customers' deals.
+fn Deals.meant_for(self, customer: Customer) -> List<Deal> {
+  claim identical(result, @all.filter(deal => is_meant_for(deal, customer)))
+
+  var own = @positions_of(:everyone) + @positions_of(:customer(customer.id))
+  for done, group in customer.groups {
+    invariant every at: Int {
+      own.has(at)
+        == (0 <= at < @all.size
+          and is_meant_for(@all[at], Customer { ..customer, groups: customer.groups[..done] }))
+    }
+
+    own.extend(@positions_of(:group(group)))
+  }
+
+  own.sort()
+  own.dedup()  // A customer may list a group twice.
+  proof picks_are_filter(@all, own, customer)
+  own.map(at => @all[at])
+}
+
+// Picking the deals at these positions, in order, is the same as looking through all of them.
+proof fn picks_are_filter(deals: [Deal], picks: [Int], customer: Customer) {
+  require every later in 0..picks.size {
+    every at in 0..later { picks[at] < picks[later] }
+  }
+
+  require every at: Int {
+    picks.has(at) == (0 <= at < deals.size and is_meant_for(deals[at], customer))
+  }
+
+  claim picks.map(at => deals[at]) == deals.filter(deal => is_meant_for(deal, customer))
+
+  if deals.last() is some(last) {
+    earlier = if is_meant_for(last, customer) { picks[..picks.size - 1] } else { picks }
+    picks_are_filter(deals[..deals.size - 1], earlier, customer)
   }
 }
 
 pub fn Wholesaler.account(self, customer: Customer) -> Account {
-  own_deals = @deals.filter(deal => deal.audience.includes(customer))
   Account {
     customer,
     products: @products,
-    deals: own_deals.group_by(deal => deal.scope),
+    deals: @deals.meant_for(customer).group_by(deal => deal.scope),
     combinations: @combinations,
   }
 }
@@ -117,7 +182,7 @@ pub proof fn terms_are_own(wholesaler: Wholesaler, customer: Customer, product: 
   }
 
   claim if wholesaler.account(customer).terms(product) returns terms {
-    every deal in wholesaler.deals {
+    every deal in wholesaler.deals.all {
       if is_meant_for(deal, customer) and is_about(deal, product) {
         terms.offers.has(deal.offer_on(product))
       }
@@ -126,7 +191,7 @@ pub proof fn terms_are_own(wholesaler: Wholesaler, customer: Customer, product: 
 
   claim if wholesaler.account(customer).terms(product) returns terms {
     every offer in terms.offers {
-      any deal in wholesaler.deals {
+      any deal in wholesaler.deals.all {
         is_meant_for(deal, customer) and is_about(deal, product) and offer == deal.offer_on(product)
       }
     }
@@ -150,7 +215,7 @@ pub spec fn own_offers(
 // The order of the offers settles ties: the product's own, then its category's, then the rest.
 pub proof fn terms_are_in_order(wholesaler: Wholesaler, customer: Customer, product: Product) {
   claim if wholesaler.account(customer).terms(product) returns terms {
-    deals = wholesaler.deals
+    deals = wholesaler.deals.all
     of_category = if product.category is some(category) {
       own_offers(deals, customer, :category(category), product)
     } else {
@@ -180,12 +245,6 @@ proof fn scope_is_in_order(
   product: Product,
 ) {
   claim if wholesaler.account(customer).offers_in(scope, product) returns offers {
-    offers == own_offers(wholesaler.deals, customer, scope, product)
+    offers == own_offers(wholesaler.deals.all, customer, scope, product)
   }
-
-  filter_same(
-    wholesaler.deals,
-    deal => deal.audience.includes(customer),
-    deal => is_meant_for(deal, customer),
-  )
 }

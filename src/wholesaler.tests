@@ -13,12 +13,12 @@ fn deal(id: Str, audience: Audience, scope: Scope, minimum: Minimum = :cases(1))
 }
 
 fn offered_to_ann(deals: List<Deal>) -> List<Text> {
-  ann = Customer { id: "ann", name: "Ann's", groups: ["cafes", "north"] }
+  ann = Customer { id: "ann", name: "Ann's", groups: ["cafes", "north", "cafes"] }
   wholesaler = Wholesaler {
     products: [beans],
     costs: Map(),
     customers: [ann],
-    deals,
+    deals: Deals(deals),
     combinations: [],
   }
 
@@ -34,6 +34,16 @@ test "a customer gets their own deals, their groups' and everyone's" {
     deal("a group with her id", :group("ann"), :everything),
     deal("public", :everyone, :everything),
   ]) == ["own", "north", "public"]
+}
+
+test "deals keep their order whoever they're for, and a group that's listed twice counts once" {
+  expect offered_to_ann([
+    deal("north", :group("north"), :everything),
+    deal("public", :everyone, :everything),
+    deal("cafes", :group("cafes"), :everything),
+    deal("own", :customer("ann"), :everything),
+    deal("north again", :group("north"), :everything),
+  ]) == ["north", "public", "cafes", "own", "north again"]
 }
 
 test "a product gets its own deals, then its category's, then the whole catalog's" {
