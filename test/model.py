@@ -19,6 +19,8 @@ QUANTITIES = [*range(1, 10), 10**6]  # No minimum is above 8 cases.
 KINDS = ["contract", "quantity", "promotion", "rebate"]
 DEAL_COLUMNS = ("customer group product category price percent_off amount_off "
                 "min_cases min_units from to").split()
+BOOK_HEADINGS = ("Product", "Dates", "Cases", "Price per case")
+COPY_HEADINGS = (*BOOK_HEADINGS, "Cost", "Margin", "Of price", "Reason")
 
 
 def make_deal(rng, id, kind):
@@ -124,17 +126,29 @@ def read_cases(text):
     return [cases for cases in QUANTITIES if ends[0] <= cases <= last]
 
 
-def read_page(path):
+def lay_out(section, width):
+    """Places a table's cells as a browser does, repeating each in every row that it spans."""
+    columns = [[] for _ in range(width)]
+    for at, row in enumerate(re.findall(r"<tr>(.*?)</tr>", section)):
+        cells = re.findall(r"<t[hd](?: rowspan='(\d+)')?[^>]*>(.*?)</t[hd]>", row)
+        free = [column for column in columns if len(column) == at]
+        assert len(cells) == len(free), f"cells are under the wrong headings: {row}"
+        for column, (span, text) in zip(free, cells):
+            column += [re.sub("</?(b|strong)>", "", text)] * int(span or 1)
+    assert all(len(column) == at + 1 for column in columns), "a cell runs past its product"
+    return list(zip(*columns))
+
+
+def read_page(path, headings):
     """Maps each product to a list of (days, steps), where a step is a row's other cells."""
-    ladders = {}
     with open(path, encoding="utf-8") as file:
-        for body in re.findall(r"<tbody>(.*?)</tbody>", file.read(), re.S):
-            ladder = ladders[re.search(r"<small>(\w+),", body)[1]] = []
-            for row in body.strip().split("\n"):
-                cells = re.findall(r"<td[^>]*>(.*?)</td>", re.sub("</?(b|strong)>", "", row))
-                if "<td rowspan" in row:
-                    ladder.append((read_days(cells.pop(0)), []))
-                ladder[-1][1].append(cells)
+        top, *bodies = file.read().split("<tbody>")
+    assert lay_out(top, len(headings)) == [headings]
+    ladders = {}
+    for body in bodies:
+        for (name, dates), rows in itertools.groupby(lay_out(body, len(headings)), lambda r: r[:2]):
+            ladder = ladders.setdefault(re.search(r"<small>(\w+),", name)[1], [])
+            ladder.append((read_days(dates), [row[2:] for row in rows]))
     return ladders
 
 
@@ -190,8 +204,8 @@ def check(seed):
 
     assert run.returncode == 0, run
     for id in [customer["customer"] for customer in customers]:
-        book = read_page(f"out{seed}/customers/{id}.html")
-        copy = read_page(f"out{seed}/representatives/{id}.confidential.html")
+        book = read_page(f"out{seed}/customers/{id}.html", BOOK_HEADINGS)
+        copy = read_page(f"out{seed}/representatives/{id}.confidential.html", COPY_HEADINGS)
         assert list(book) == list(copy) == [product["product"] for product in products]
         for product in products:
             code = product["product"]
