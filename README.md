@@ -81,7 +81,7 @@ crash.
 - A customer's finished page is the same whatever the costs, the other customers and the deals that
   aren't meant for them. That page is the only one that's handed over to be saved under their name.
 - A run that succeeds adds both copies for each customer that was asked for, for the dates that were
-  asked for, and no other file.
+  asked for, and no other file. Given valid options, no other run exits with 0.
 - Data is only accepted if each product has its own code and a cost, no two customers' ids are the
   same but for case, and no combination has a kind twice.
 - In data that's accepted, nobody misses a group's deal, and no product a category's, because the name

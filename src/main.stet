@@ -204,6 +204,9 @@ fn run(options: Options) {
 }
 
 fn main() -> u8 {
+  // Given valid options, it returns 0 just if the books were written.
+  claim if cli.read<Options>(_, _, _, _, _) returned _ { (result == 0) == (write_books returned _) }
+
   options = cli.read<Options>("price-books") catch e { return cli.report(e) }
   run(options) catch failure {
     (code, message): (u8, Str) = match failure {
