@@ -9,7 +9,10 @@ SPEC.md leaves these open. Each has the answer that the program uses today.
   the customer.
 - **May a price be below cost?** Yes, since a promotion may be meant to lose money. The command
   warns, and the representative's copy marks it. But if discounts leave nothing to pay, that's taken
-  for a mistake, and no books are written.
+  for a mistake, and no books are written, even for other customers. `--customer` gets around that.
+- **Should a group or a category that no deal names be refused?** No, since it may not have a deal
+  yet. But then a slip such as `cafse`, or `cafes, north` with a comma, makes a new group, and that
+  customer silently misses their deals. To catch it, each would need a deal, as each kind does.
 - **Can a shop order part of a case?** No. Every price is for a case, and a minimum in units is
   rounded up to whole cases. No price per unit is printed, since it seldom comes to whole cents.
 - **Do different products count together toward a minimum?** No, or a product couldn't have a ladder
@@ -46,10 +49,15 @@ SPEC.md leaves these open. Each has the answer that the program uses today.
   row in discounts.csv, even an expired one.
 - Two groups, or two categories, can't differ just in capitals or in how an accent was typed.
 - A customer's id names their files, so it only has A to Z, a to z, digits, - and _, and two can't
-  differ just in case. Deals may share an id, as the lines of one contract do.
+  differ just in case. One that's too long for a file's name stops the run as a failed write. Deals
+  may share an id, as the lines of one contract do.
+- A customer may list `everyone` among their groups, which changes nothing.
 - Amounts are whole cents, below a trillion, and only a cost may be 0.00. A percentage is above 0 and
   below 100, with at most two decimals.
 - Spaces of any kind around a cell or a name in a list, capitals in a column's name and rows with only
   a note are ignored. But a space outside a cell's quotes isn't CSV, and is refused.
 - A run lists the bad rows of the first file that has any, and stops there.
-- The folder that holds `--out` has to exist, and `--out` can't be `.`.
+- A data file can't be a link that leads out of its folder.
+- The folder that holds `--out` has to exist, and `--out` can't be `.` or a link.
+- A run that's interrupted leaves its unfinished books in `.partial-tree-of-NAME`, beside `--out`.
+  Only its owner can read that, and the next run with the same `--out` removes it.

@@ -21,7 +21,8 @@ contract, two promotions and two quantity discounts on beans come to this:
 | | 42 or more | 17.60 |
 
 It exits with 1 for a mistake in the data, 2 for a bad option or a file that can't be read, and 3 if
-the books can't be written. A price below cost only gets a warning.
+the books can't be written. A price below cost only gets a warning. If the books are written but the
+line that says so can't be printed, it exits with 101, or with 141 for a closed pipe.
 
 ## The files
 The folder has five CSV files in UTF-8, as [example/](example) does. All five have to be there, even
@@ -90,7 +91,8 @@ crash.
 That no price is 0.00 is checked on every run, which otherwise writes no book for anyone.
 
 ## What's only tested
-- Reading the files: that each cell becomes the right value, and that good files are accepted.
+- Reading the files: that each row is kept, that each cell becomes the right value, and that good
+  files are accepted.
 - The text of the headings, the cells and the messages. That includes how a price or a date is
   written, which rows a product's name and dates stand beside, the "below cost" mark, and turning the
   reasons that were found into lines, with the price after each deal.
@@ -98,5 +100,6 @@ That no price is 0.00 is checked on every run, which otherwise writes no book fo
   or none.
 
 test/model.py compares the written pages with a slow model of the rules, for each day and quantity:
-the prices, the margins, and which reasons are given and how they're merged.
+the prices, the margins, which reasons are given and how they're merged, and each cell's heading.
 test/size.sh writes a year's books for 100 customers and 2,000 products, in about 12 seconds.
+test/growth.py checks that the time keeps in step with the numbers of customers and products.

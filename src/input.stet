@@ -1,5 +1,5 @@
-// Turns the wholesaler's five CSV files into a Wholesaler. Every name that one file uses has to be
-// found in another, since a misspelled one would silently cost a customer their discount.
+// Turns the wholesaler's five CSV files into a Wholesaler. Every name that a deal uses has to be
+// found in another file, since a misspelled one would silently cost a customer their discount.
 
 import time
 import unicode
