@@ -205,6 +205,8 @@ pub fn Terms.quote(self, day: Int, cases: Int) -> Quote {
   for at, combination in @combinations {
     invariant best.price <= single
     invariant @allows(day, cases, best.used) and best.price == price_after(@list_price, best.used)
+
+    // No combination so far gives a lower price.
     invariant every seen in @combinations[..at] {
       @is_lowest_for(day, cases, seen.kinds, best.price)
     }

@@ -212,8 +212,6 @@ pub proof fn every_offer_counts(used: List<Offer>, terms: Terms, day: Int, cases
   require is_first_choice(used, terms, day, cases), 0 <= at < used.size
   claim price_after(terms.list_price, used.without(at)) > price_after(terms.list_price, used)
 
-  prove terms.are_in_force(day, cases, used.without(at))
-
   if first_row(used, terms) is some(row) {
     fewer_go_first(used, at, terms.combinations[row].kinds, terms)
   }
