@@ -1,25 +1,5 @@
 # Notes
 
-## Open questions
-SPEC.md leaves these open. Each has the answer that the program uses today.
-
-- **Does a contract bind when something else is cheaper?** No. The customer gets the lowest price
-  that the rules allow, even if that's the list price or a group's contract.
-- **When is a percentage rounded?** As it's taken off, before the next discount. Half a cent goes to
-  the customer.
-- **May a price be below cost?** Yes, since a promotion may be meant to lose money. The command
-  warns, and the representative's copy marks it. But if discounts leave nothing to pay, that's taken
-  for a mistake, and no books are written, even for other customers. `--customer` gets around that.
-- **Should a group or a category that no deal names be refused?** No, since it may not have a deal
-  yet. But then a slip such as `cafse`, or `cafes, north` with a comma, makes a new group, and that
-  customer silently misses their deals. To catch it, each would need a deal, as each kind does.
-- **Can a shop order part of a case?** No. Every price is for a case, and a minimum in units is
-  rounded up to whole cases. No price per unit is printed, since it seldom comes to whole cents.
-- **Do different products count together toward a minimum?** No, or a product couldn't have a ladder
-  of its own. The price for an order's quantity applies to all of its cases.
-- **Are steps merged across dates?** Only as whole ladders. If a promotion changes just the price of
-  10 or more cases, its dates get a whole ladder, which repeats the price of 1 to 9.
-
 ## Rules that must always hold
 1. A printed price is what the rules give, to the cent, on every day and for every quantity that it's
    printed for.
@@ -32,6 +12,19 @@ SPEC.md leaves these open. Each has the answer that the program uses today.
 
 ## Other rules
 - Every book lists the whole catalog, in its order. Amounts have no currency sign.
+- A contract doesn't bind when something else is cheaper. The customer gets the lowest price that the
+  rules allow, even if that's the list price or a group's contract.
+- A percentage is rounded as it's taken off, before the next discount. Half a cent goes to the
+  customer.
+- A price may be below cost, since a promotion may be meant to lose money. The command warns, and the
+  representative's copy marks it. But if discounts leave nothing to pay, that's taken for a mistake,
+  and no books are written, even for other customers. `--customer` gets around that.
+- A shop can't order part of a case. Every price is for a case, and a minimum in units is rounded up
+  to whole cases. No price per unit is printed, since it seldom comes to whole cents.
+- Different products don't count together toward a minimum. The price for an order's quantity applies
+  to all of its cases.
+- Steps only merge across dates as whole ladders. If a promotion changes just the price of 10 or more
+  cases, its dates get a whole ladder, which repeats the price of 1 to 9.
 - A deal's `price` never raises the price so far, even in the middle of a combination.
 - Of choices that give the same price, the reason is a single deal before a combination, and an
   earlier combination before a later one. Then a product's deal comes before its category's, that
@@ -43,10 +36,12 @@ SPEC.md leaves these open. Each has the answer that the program uses today.
   neighboring dates if all of their reasons are the same. Rows with the same id, kind and effect are
   one reason.
 - A margin's percentage is of the price, to one decimal, and a half is rounded away from zero.
-- The warning counts a product once, however many of its prices in the book are below its cost.
+- The warning of prices below cost counts a product once, however many of its prices in the book are
+  below its cost.
 - Every customer, group, product, category and kind that a file refers to has to exist, with the same
   capitals. So a group needs a member, and a kind in combinations.csv other than `contract` needs a
   row in discounts.csv, even an expired one.
+- A group or a category that no deal names isn't refused, since it may not have a deal yet.
 - Two groups, or two categories, can't differ just in capitals or in how an accent was typed.
 - A customer's id names their files, so it only has A to Z, a to z, digits, - and _, and two can't
   differ just in case. One that's too long for a file's name stops the run as a failed write. Deals

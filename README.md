@@ -50,7 +50,7 @@ A customer pays the lowest price that can be reached from the list price by any 
 deals that a row of combinations.csv allows together. A row allows at most one deal of each of its
 kinds, and any of them may be left out. They apply in the row's order, each to the price that the one
 before it left, and a percentage is rounded to the cent each time. A kind that combines with nothing
-needs a row to itself. [NOTES.md](NOTES.md) has the finer points, and the open questions.
+needs a row to itself. [NOTES.md](NOTES.md) has the finer points.
 
 ## What's proved
 These hold for the data once it's been read. They're about runs that finish, and don't rule out a
