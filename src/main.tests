@@ -123,6 +123,30 @@ test "mistakes in a file are listed, and nothing is written" with scenarios {
   })
 }
 
+test "an id that's too long is a bad row, even if that customer is left out" with scenarios {
+  with_tool(() => {
+    id = "a".repeat(each(238, 201))
+    append("data/customers.csv", "{id},Long Name,cafes\n")
+    expect run_command("{quarter} --out books{each("", " --customer corner")}") == CommandResult {
+      exit_code: 1,
+      stderr: "customers.csv: line 4: customer \"{id}\" may have at most 200 characters\n",
+    }
+
+    expect read_file("books/customers/corner.html") is none
+  })
+}
+
+test "an id of 200 characters gets both copies" with scenarios {
+  with_tool(() => {
+    id = "a".repeat(200)
+    append("data/customers.csv", "{id},Long Name,grocers\n")
+    expect run_command("{quarter} --out books --customer {id}")
+      == CommandResult { stdout: "Wrote books for 1 customer to books\n" }
+    expect read_file("books/customers/{id}.html") is not none
+    expect read_file("books/representatives/{id}.confidential.html") is not none
+  })
+}
+
 test "if the last customer would pay nothing, even the first gets no book" with scenarios {
   with_tool(() => {
     append("data/discounts.csv", "OOPS,promotion,cafes,OIL,,,50,3,,2027-02-01,\n")
