@@ -42,6 +42,9 @@ type Failure = bad_input(Text) | cannot_read(Text) | cannot_write(Text)
 // Nothing is written except by `write_books`, so its claims cover all that a run saves.
 claim never uses files except [files.read, write_books]
 
+// Whatever the data, no page's name is too long for a disk, which usually allows 255 bytes.
+claim before add_page(_, name, _) { name.size <= 255 }
+
 // The books are for the data that was read, and for the customers and dates that were asked for.
 claim before write_books(_, seller, customers, days) {
   (last load returned loaded and identical(loaded, seller))
