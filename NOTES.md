@@ -44,8 +44,8 @@
 - A group or a category that no deal names isn't refused, since it may not have a deal yet.
 - Two groups, or two categories, can't differ just in capitals or in how an accent was typed.
 - A customer's id names their files, so it only has A to Z, a to z, digits, - and _, and two can't
-  differ just in case. One that's too long for a file's name stops the run as a failed write. Deals
-  may share an id, as the lines of one contract do.
+  differ just in case. It has at most 200 characters, even if `--customer` leaves them out. Deals may
+  share an id, as the lines of one contract do.
 - A customer may list `everyone` among their groups, which changes nothing.
 - Amounts are whole cents, below a trillion, and only a cost may be 0.00. A percentage is above 0 and
   below 100, with at most two decimals.

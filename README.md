@@ -85,6 +85,8 @@ crash.
   asked for, and no other file. Given valid options, no other run exits with 0.
 - Data is only accepted if each product has its own code and a cost, no two customers' ids are the
   same but for case, and no combination has a kind twice.
+- In data that's accepted, no customer's id has more than 200 characters, so no page's name is longer
+  than the 255 bytes that a disk usually allows.
 - In data that's accepted, nobody misses a group's deal, and no product a category's, because the name
   has other capitals there, or an accent that was typed another way.
 

@@ -40,6 +40,8 @@ const combinations_layout = Layout { file: "combinations.csv", required: ["kinds
 
 const contract_kind = "contract"
 
+const max_id_size = 200
+
 // A deal for everyone or everything has to say so, so that a cell left blank can't widen it.
 const every_customer = "everyone"
 const every_product = "everything"
@@ -52,7 +54,10 @@ const latest_day = time.Date { year: 9999, month: 12, day: 31 }.day_number()
 // since they would cause false ones in those that refer to it.
 pub fn read<E>(contents: fn(Str) -> Text fails E) -> Wholesaler {
   claim if succeeds { have_own_costs(result.products, result.costs) }
-  claim if succeeds { have_own_files(result.customers) }
+  claim if succeeds {
+    have_own_files(result.customers) and have_short_ids(result.customers)
+  }
+
   claim if succeeds {
     every combination in result.combinations { combination.kinds.all_distinct(kind => kind) }
   }
@@ -96,6 +101,10 @@ spec fn have_own_files(customers: [Customer]) -> Bool {
   every later, customer in customers {
     every at in 0..later { customers[at].id.lower_ascii() != customer.id.lower_ascii() }
   }
+}
+
+spec fn have_short_ids(customers: [Customer]) -> Bool {
+  every customer in customers { customer.id.size <= 200 }
 }
 
 // No customer who seems to be in the deal's group misses out on it.
@@ -172,7 +181,7 @@ fn read_catalog(text: Str) -> (List<Product>, Map<Text, Price>) {
 // An id names the customer's files, and some disks ignore case, where two ids that only differ in
 // it would share a book.
 fn read_customers(text: Str) -> List<Customer> {
-  claim if succeeds { have_own_files(result) }
+  claim if succeeds { have_own_files(result) and have_short_ids(result) }
   claim if succeeds { groups_have_one_spelling(result) }
 
   var customers = List<Customer>(), file_names = Set<Text>(), all_groups = Spellings.new("group")
@@ -185,6 +194,10 @@ fn read_customers(text: Str) -> List<Customer> {
     id = row.text("customer")
     if not id.bytes.all(byte => byte.is_letter() or byte.is_digit() or byte is '-' | '_') {
       fail row.refusal("customer", "may only have the letters A to Z, digits, - and _")
+    }
+
+    if id.size > max_id_size {
+      fail row.refusal("customer", "may have at most {max_id_size} characters")
     }
 
     if file_names.has(id.lower_ascii()) {

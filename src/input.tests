@@ -69,6 +69,9 @@ test "a customer's id has to be safe as a file's name" {
   expect refusal("customers.csv", "ANN,Other,") == `customer "ANN" is listed twice, ignoring case`
   expect refusal("customers.csv", "../bo,Bo,")
     == `customer "../bo" may only have the letters A to Z, digits, - and _`
+
+  // These are 300 bytes, but not too many characters.
+  expect refusal("customers.csv", "{"\u{e9}".repeat(150)},Bo,").ends_with("digits, - and _")
 }
 
 test "a deal has to say who and what it's for" {
