@@ -19,6 +19,8 @@ QUANTITIES = [*range(1, 10), 10**6]  # No minimum is above 8 cases.
 KINDS = ["contract", "quantity", "promotion", "rebate"]
 DEAL_COLUMNS = ("customer group product category price percent_off amount_off "
                 "min_cases min_units from to").split()
+# Slips, and words that a deal may use in another sense.
+OTHER_NAMES = ["cafse", "cafes, north", "cafes", "cans", "everyone", "ann", "A"]
 BOOK_HEADINGS = ("Product", "Dates", "Cases", "Price per case")
 COPY_HEADINGS = (*BOOK_HEADINGS, "Cost", "Margin", "Of price", "Reason")
 
@@ -61,6 +63,10 @@ def make_wholesaler(rng):
     combinations = [rng.sample(KINDS, rng.randint(2, 4)) for _ in range(rng.randint(0, 3))]
     combinations += [[kind] for kind in KINDS[1:] if not any(kind in row for row in combinations)]
     deals = [line for deal in deals for line in split_by_date(rng, deal)]
+    for customer in customers:
+        more = rng.choices([*OTHER_NAMES, "everything", ""], k=rng.randint(0, 4))
+        customer["groups"] = ";".join([customer["groups"], *more])
+    products[-1]["category"] = rng.choice(["", "", *OTHER_NAMES])
     return products, customers, deals, combinations
 
 
@@ -188,21 +194,47 @@ def check_details(product, days, step, allowed):
     assert all(a[1] != b[1] for part in parts for a, b in zip(part, part[1:])), "a reason is split"
 
 
+def name_warnings(products, customers, deals):
+    """A line for each group and then each category that no deal names, as they first appear."""
+    lines = []
+    for column, exempt, given in [
+        ("group", ["", "everyone"], [(c["customer"], c["groups"].split(";")) for c in customers]),
+        ("category", [""], [(p["product"], [p["category"]]) for p in products]),
+    ]:
+        for name in dict.fromkeys(name for _, names in given for name in names):
+            if name not in exempt and all(deal.get(column) != name for deal in deals):
+                first, *others = [id for id, names in given if name in names]
+                lines.append(f'warning: no deal names the {column} "{name}", given to {first}'
+                             + (f" and {len(others)} more" if others else ""))
+    return lines
+
+
+def after_losses(run):
+    return list(itertools.dropwhile(lambda line: "below cost" in line, run.stderr.splitlines()))
+
+
+def write_books(folder, out, days, *options):
+    return subprocess.run([os.environ["PROGRAM"], folder, f"--from={days[0]}", f"--to={days[-1]}",
+                           f"--out={out}", *options], capture_output=True, text=True)
+
+
 def check(seed):
     products, customers, deals, combinations = wholesaler = make_wholesaler(random.Random(seed))
     save(f"in{seed}", *wholesaler)
-    run = subprocess.run([os.environ["PROGRAM"], f"in{seed}", f"--from={DAYS[0]}",
-                          f"--to={DAYS[-1]}", f"--out=out{seed}"], capture_output=True, text=True)
+    run = write_books(f"in{seed}", f"out{seed}", DAYS)
     model = {(customer["customer"], product["product"]):
              {cell: choices(deals, combinations, customer, product, *cell)
               for cell in itertools.product(DAYS, QUANTITIES)}
              for customer in customers for product in products}
     if any(0 in prices.values() for allowed in model.values() for prices in allowed.values()):
         assert run.returncode == 1 and "would pay nothing" in run.stderr, run
-        assert not os.path.exists(f"out{seed}")
+        assert not os.path.exists(f"out{seed}") and "warning" not in run.stderr
         return "refused"
 
     assert run.returncode == 0, run
+    narrow = write_books(f"in{seed}", f"narrow{seed}", DAYS[:1], "--customer=cy")
+    warnings = name_warnings(products, customers, deals)
+    assert after_losses(run) == after_losses(narrow) == warnings, (run, narrow, warnings)
     for id in [customer["customer"] for customer in customers]:
         book = read_page(f"out{seed}/customers/{id}.html", BOOK_HEADINGS)
         copy = read_page(f"out{seed}/representatives/{id}.confidential.html", COPY_HEADINGS)
