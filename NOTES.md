@@ -9,6 +9,9 @@
 5. My book never shows costs, margins or another customer's terms, and doesn't depend on them.
 6. Ordering more never raises the price of a case, and no book offers goods for nothing.
 7. The representative's copy has the same prices as my book, with the true margin and reason for each.
+8. When books are written, the wholesaler is warned once of each group and each category that no deal
+   names, and never of one that a deal names.
+9. Those warnings never change a book, or whether it's written.
 
 ## Other rules
 - Every book lists the whole catalog, in its order. Amounts have no currency sign.
@@ -41,7 +44,15 @@
 - Every customer, group, product, category and kind that a file refers to has to exist, with the same
   capitals. So a group needs a member, and a kind in combinations.csv other than `contract` needs a
   row in discounts.csv, even an expired one.
-- A group or a category that no deal names isn't refused, since it may not have a deal yet.
+- A group or a category that no deal names isn't refused, since it may not have a deal yet. Any row of
+  contracts.csv or discounts.csv names it, whatever its dates. Groups and categories are separate, and
+  a deal for `everyone`, on `everything`, for one customer or on one product stands in for neither.
+- The warning of such a name gives the first customer's id, or product's code, and how many others
+  have it. A customer who lists a group twice counts once. The group `everyone` and an empty cell get
+  no warning. A line break or another control character is escaped, as in `\x0a`, to keep to one line.
+- Those warnings follow the ones of prices below cost: groups as they first appear in customers.csv,
+  and then categories in the catalog's order. They're the same for any `--from`, `--to` and
+  `--customer`, and a run that writes no books prints none.
 - Two groups, or two categories, can't differ just in capitals or in how an accent was typed.
 - A customer's id names their files, so it only has A to Z, a to z, digits, - and _, and two can't
   differ just in case. It has at most 200 characters, even if `--customer` leaves them out. Deals may

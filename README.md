@@ -24,6 +24,14 @@ It exits with 1 for a mistake in the data, 2 for a bad option or a file that can
 the books can't be written. A price below cost only gets a warning. If the books are written but the
 line that says so can't be printed, it exits with 101, or with 141 for a closed pipe.
 
+A mistyped group or category would lose its deals, so once the books are written, each one that no
+deal names gets a warning on standard error. It isn't refused, since it may just have no deal yet.
+
+    warning: no deal names the group "cafse", given to luna
+    warning: no deal names the category "dry", given to RICE and 2 more
+
+A slip that turns one name into another that has a deal isn't caught.
+
 ## The files
 The folder has five CSV files in UTF-8, as [example/](example) does. All five have to be there, even
 if one is only a header. Any of them may have a `note` column, but other unknown columns are refused.
@@ -103,5 +111,6 @@ That no price is 0.00 is checked on every run, which otherwise writes no book fo
 
 test/model.py compares the written pages with a slow model of the rules, for each day and quantity:
 the prices, the margins, which reasons are given and how they're merged, and each cell's heading.
+It also compares the warnings of names.
 test/size.sh writes a year's books for 100 customers and 2,000 products, in about 12 seconds.
 test/growth.py checks that the time keeps in step with the numbers of customers and products.

@@ -43,7 +43,7 @@ const contract_kind = "contract"
 const max_id_size = 200
 
 // A deal for everyone or everything has to say so, so that a cell left blank can't widen it.
-const every_customer = "everyone"
+pub const every_customer = "everyone"
 const every_product = "everything"
 
 // A deal with no dates runs for the whole calendar.

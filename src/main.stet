@@ -10,6 +10,7 @@ import time
 import ./books { Book, GivenAway }
 import ./customer_copy
 import ./input
+import ./labels { Label }
 import ./margins
 import ./pages
 import ./representative_copy
@@ -189,6 +190,23 @@ fn warn_of_losses(customers: [Customer], losses: [Int]) {
   }
 }
 
+fn warn_of_label(label: Label, holders: [Text]) {
+  named = match label {
+    :group(name) => "the group \"{name}\""
+    :category(name) => "the category \"{name}\""
+  }
+
+  others = if holders.size > 1 { " and {holders.size - 1} more" } else { "" }
+
+  // A cell may hold a line break, which this escapes.
+  line = system.unquoted_line("warning: no deal names {named}, given to {holders[0]}{others}")
+  io.print_error("{line}")
+}
+
+fn warn_of_labels(seller: Wholesaler) {
+  for label, holders in labels.without_deals(seller) { warn_of_label(label, holders) }
+}
+
 fn run(options: Options) {
   // The warnings are for the books that were written.
   claim if succeeds { warn_of_losses called }
@@ -201,6 +219,7 @@ fn run(options: Options) {
   customers = choose(seller.customers, options.customers)
   losses = write_books(options.out, seller, customers, days)
   warn_of_losses(customers, losses)
+  warn_of_labels(seller)
   Console.print(
     "Wrote books for {customers.size.with_noun("customer", "customers")} to {options.out.text()}"
   )

@@ -299,8 +299,8 @@ test "losses come first, then groups, then categories, each in their file's orde
 test "a line break in a cell doesn't split its warning" with scenarios {
   with_tool(() => {
     expect run_with("luna,Luna,\"cafes\nnorth\"", "\"RI\nCE\",Rice,dry,10,9.00,12.00").stderr == """
-      warning: no deal names the group "cafes\\nnorth", given to luna
-      warning: no deal names the category "dry", given to RI\\nCE
+      warning: no deal names the group "cafes\\x0anorth", given to luna
+      warning: no deal names the category "dry", given to RI\\x0aCE
 
       """
   })

@@ -17,6 +17,7 @@ def write_data(customers=1, products=4, audience="customer", scope="product"):
     """Each customer has a contract with five tiers on each product.
 
     They each have a group to themselves, and each product a category, which the contract may name.
+    Those that it doesn't name each get a warning.
     """
     files = {
         "catalog": ["product,name,category,case_size,cost,list_price"]
@@ -39,7 +40,7 @@ def seconds_for(runs, **shape):
     before = resource.getrusage(resource.RUSAGE_CHILDREN).ru_utime
     for _ in range(runs):
         subprocess.run([os.environ["PROGRAM"], "growth", "--from=2027-01-01", "--to=2027-12-31",
-                        "--out=growth/out"], check=True, stdout=subprocess.DEVNULL)
+                        "--out=growth/out"], check=True, capture_output=True)
         shutil.rmtree("growth/out")
     return resource.getrusage(resource.RUSAGE_CHILDREN).ru_utime - before
 
