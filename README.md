@@ -98,6 +98,14 @@ crash.
 - In data that's accepted, nobody misses a group's deal, and no product a category's, because the name
   has other capitals there, or an accent that was typed another way.
 
+**Names without a deal**
+- When books are written, there's one warning of each group and each category that no deal names,
+  other than the group `everyone`, and none of any other name. Each is for just the customers or
+  products that have the name, in their file's order, whichever dates and customers were asked for.
+- These names are only looked for once the books are written and the warnings of prices below cost
+  are given. So they never change a book or whether it's written, and a run that writes none gives
+  no such warning.
+
 That no price is 0.00 is checked on every run, which otherwise writes no book for anyone.
 
 ## What's only tested
@@ -106,6 +114,7 @@ That no price is 0.00 is checked on every run, which otherwise writes no book fo
 - The text of the headings, the cells and the messages. That includes how a price or a date is
   written, which rows a product's name and dates stand beside, the "below cost" mark, and turning the
   reasons that were found into lines, with the price after each deal.
+- The order of the warnings of names, and their text, with its first id or code and its count.
 - That the bytes of a page reach its file, and that a crash or a failing disk leaves all of the books
   or none.
 

@@ -56,6 +56,18 @@ claim before write_books(_, seller, customers, days) {
     }
 }
 
+// Labels without deals aren't looked for until the books are written, so they can't change them.
+// Their warnings are for all of the data, and follow those of losses.
+claim never uses labels.without_deals except [warn_of_labels]
+claim never uses warn_of_label except [warn_of_labels]
+claim before write_books(_, _, _, _) { warn_of_labels never called }
+
+claim before warn_of_labels(seller) {
+  (last load returned loaded and identical(loaded, seller))
+    and write_books returned _
+    and warn_of_losses returned _
+}
+
 fn load(folder: Path) -> Wholesaler {
   input.read(file => io.read_text("{folder}/{file}")) catch e {
     fail match e {
@@ -191,6 +203,8 @@ fn warn_of_losses(customers: [Customer], losses: [Int]) {
 }
 
 fn warn_of_label(label: Label, holders: [Text]) {
+  claim io.print_error.calls.size == 1
+
   named = match label {
     :group(name) => "the group \"{name}\""
     :category(name) => "the category \"{name}\""
@@ -204,6 +218,17 @@ fn warn_of_label(label: Label, holders: [Text]) {
 }
 
 fn warn_of_labels(seller: Wholesaler) {
+  // Each label that lacks a deal gets one warning, and no other gets any.
+  claim every label: Label {
+    not labels.lacks_deal(label, seller) or warn_of_label(label) called
+  }
+
+  claim before warn_of_label(label, holders) {
+    labels.lacks_deal(label, seller)
+      and holders == labels.holders_of(label, seller.customers, seller.products)
+      and warn_of_label(label) never called
+  }
+
   for label, holders in labels.without_deals(seller) { warn_of_label(label, holders) }
 }
 
@@ -228,6 +253,7 @@ fn run(options: Options) {
 fn main() -> u8 {
   // Given valid options, it returns 0 just if the books were written.
   claim if cli.read<Options>(_, _, _, _, _) returned _ { (result == 0) == (write_books returned _) }
+  claim not write_books returned _ or warn_of_labels.calls.size == 1
 
   options = cli.read<Options>("price-books") catch e { return cli.report(e) }
   run(options) catch failure {
