@@ -29,12 +29,13 @@ pub spec fn lacks_deal(label: Label, seller: Wholesaler) -> Bool {
     and is_unnamed(label, seller.deals.all)
 }
 
+// The map has just these holders for the label, and no entry if there are none.
 spec fn has_entry(found: Map<Label, List<Text>>, label: Label, holders: [Text]) -> Bool {
   found.has(label) == (holders.size > 0) and (found.get(label) else []) == holders
 }
 
-// Maps each such label to its holders. Groups come first, and otherwise everything is in the order
-// of the files.
+// Maps each label that lacks a deal to its holders. Groups come first, and otherwise everything is
+// in the order of the files.
 pub fn without_deals(seller: Wholesaler) -> Map<Label, List<Text>> {
   claim every label: Label { result.has(label) == lacks_deal(label, seller) }
   claim every label, holders in result {
@@ -53,7 +54,7 @@ pub fn without_deals(seller: Wholesaler) -> Map<Label, List<Text>> {
       }
     }
 
-    groups = Set.of(customer.groups).keys()
+    groups = Set.of(customer.groups).keys()  // A customer may list a group twice.
     for seen, group in groups {
       invariant every label, _ in found { is_unnamed(label, seller.deals.all) }
       invariant every label: Label {
