@@ -12,6 +12,9 @@
 8. When books are written, the wholesaler is warned once of each group and each category that no deal
    names, and never of one that a deal names.
 9. Those warnings never change a book, or whether it's written.
+10. On each day, the prices, costs, margins and reasons are those that a catalog with that day's
+    figures would give.
+11. No change of cost makes any difference to my book.
 
 ## Other rules
 - Every book lists the whole catalog, in its order. Amounts have no currency sign.
@@ -36,17 +39,29 @@
   if the price can be reached without it.
 - If a merged step has several reasons, each is listed with its own dates or quantities. They're
   merged as prices are: neighboring quantities with the same reason share a line, and so do
-  neighboring dates if all of their reasons are the same. Rows with the same id, kind and effect are
-  one reason.
+  neighboring dates if their list price and all of their reasons are the same. Rows with the same id,
+  kind and effect are one reason.
+- If the cost changes within a row of the representative's copy, its Cost, Margin and Of price cells
+  have a line for each stretch of days with the same cost, in date order, with the dates before the
+  cost. Only the lines that lose money say "below cost". A change that leaves a figure as it was
+  starts no new line.
 - A margin's percentage is of the price, to one decimal, and a half is rounded away from zero.
 - The warning of prices below cost counts a product once, however many of its prices in the book are
-  below its cost.
+  below its cost. A day's price is only compared with that same day's cost.
+- A row of changes.csv is bad if it has no amount or percentage, has both for one figure, or changes
+  the same figure as an earlier row with the same date and the same product or category. So is one
+  that takes a list price to 0.00, or either figure to a trillion or more, whichever dates and
+  customers were asked for.
+- A percentage is only judged on the products for which its row counts. If it takes several out of
+  range, the row is listed once, with the first of them in the catalog. Later rows are judged as if a
+  bad row had left the figure as it was.
 - Every customer, group, product, category and kind that a file refers to has to exist, with the same
   capitals. So a group needs a member, and a kind in combinations.csv other than `contract` needs a
   row in discounts.csv, even an expired one.
 - A group or a category that no deal names isn't refused, since it may not have a deal yet. Any row of
   contracts.csv or discounts.csv names it, whatever its dates. Groups and categories are separate, and
   a deal for `everyone`, on `everything`, for one customer or on one product stands in for neither.
+  A row of changes.csv isn't a deal, so it doesn't name a category.
 - The warning of such a name gives the first customer's id, or product's code, and how many others
   have it. A customer who lists a group twice counts once. The group `everyone` and an empty cell get
   no warning. A line break or another control character is escaped, as in `\x0a`, to keep to one line.
@@ -58,11 +73,12 @@
   differ just in case. It has at most 200 characters, even if `--customer` leaves them out. Deals may
   share an id, as the lines of one contract do.
 - A customer may list `everyone` among their groups, which changes nothing.
-- Amounts are whole cents, below a trillion, and only a cost may be 0.00. A percentage is above 0 and
-  below 100, with at most two decimals.
+- Amounts are whole cents, below a trillion, and only a cost may be 0.00. A percentage has at most two
+  decimals. A deal's is above 0 and below 100, and a change's is above -100.
 - Spaces of any kind around a cell or a name in a list, capitals in a column's name and rows with only
   a note are ignored. But a space outside a cell's quotes isn't CSV, and is refused.
-- A run lists the bad rows of the first file that has any, and stops there.
+- A run lists the bad rows of the first file that has any, and stops there. changes.csv is read last.
+- A changes.csv that's there but can't be read stops the run, as any other file does.
 - A data file can't be a link that leads out of its folder.
 - The folder that holds `--out` has to exist, and `--out` can't be `.` or a link.
 - A run that's interrupted leaves its unfinished books in `.partial-tree-of-NAME`, beside `--out`.
