@@ -1,8 +1,10 @@
-// Short ways for tests to make offers.
+// Short ways for tests to make offers and figures.
 
+import ./money { Price }
 import ./offers { Effect, Offer }
 import ./pricing { Combination }
 import ./spans { Span }
+import ./timelines { Revision, Timeline }
 
 pub fn span(first: Int, last: Int) -> Span { Span { first, last } }
 
@@ -15,4 +17,9 @@ const digits = ascii_set("0123456789")
 
 pub fn combination(kinds: Str) -> Combination {
   Combination { kinds: kinds.words().map(kind => Text(kind)) }
+}
+
+// The revisions are (day, value), in order.
+pub fn timeline(first: Price, revisions: [(Int, Price)]) -> Timeline {
+  Timeline(first, revisions.map(((day, value)) => Revision { day, value }))
 }
