@@ -1,13 +1,26 @@
 import ./offers { Effect }
 import ./samples { span }
+import ./timelines { Timeline }
 import ./wholesaler { Customer, Deal, Deals, Wholesaler }
 
 // A book for days 1 to 30, with one deal that starts on day 10 and at 5 cases.
 fn book_with(effect: Effect, last_day: Int = 30) -> Book {
   ann = Customer { id: "ann", name: "Ann's", groups: [] }
   products: List<Product> = [
-    Product { code: "RICE", name: "Rice", category: none, case_size: 6, list_price: 30.00 },
-    Product { code: "SALT", name: "Salt", category: none, case_size: 12, list_price: 4.00 },
+    Product {
+      code: "RICE",
+      name: "Rice",
+      category: none,
+      case_size: 6,
+      list_price: Timeline(30.00),
+    },
+    Product {
+      code: "SALT",
+      name: "Salt",
+      category: none,
+      case_size: 12,
+      list_price: Timeline(4.00),
+    },
   ]
 
   deal = Deal {

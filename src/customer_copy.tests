@@ -1,4 +1,5 @@
 import ./samples { span }
+import ./timelines { Timeline }
 import ./wholesaler { Deal, Deals, Product }
 
 test "a page has a row for each step, and escapes names" {
@@ -8,7 +9,7 @@ test "a page has a row for each step, and escapes names" {
     name: "<i>Rice",
     category: none,
     case_size: 6,
-    list_price: 30.00,
+    list_price: Timeline(30.00),
   }
 
   deal = Deal {

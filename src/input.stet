@@ -9,6 +9,7 @@ import ./pricing { Combination }
 import ./sheets { BadRow, BadSheet, Layout, Row }
 import ./spans { Span }
 import ./spellings { Spellings, read_alike }
+import ./timelines { Timeline }
 import ./wholesaler { Audience, Customer, Deal, Deals, Minimum, Product, Scope, Wholesaler }
 
 const deal_columns: List<Text> = [
@@ -162,7 +163,7 @@ fn read_catalog(text: Str) -> (List<Product>, Map<Text, Price>) {
       name: row.text("name"),
       category: row.get("category"),
       case_size: row.count("case_size"),
-      list_price: row.positive_amount("list_price"),
+      list_price: Timeline(row.positive_amount("list_price")),
     }
 
     if costs.has(product.code) { fail row.refusal("product", "is listed twice") }

@@ -38,7 +38,13 @@ test "the files are read as they're written" {
   )
   always = Span { first: -719_528, last: 2_932_896 }
   expect found.products == [
-    Product { code: "BEANS", name: "Beans", category: "cans", case_size: 12, list_price: 20.00 },
+    Product {
+      code: "BEANS",
+      name: "Beans",
+      category: "cans",
+      case_size: 12,
+      list_price: Timeline(20.00),
+    },
   ]
   expect found.costs.get("BEANS") == 14.00
   expect found.customers == [Customer { id: "ann", name: "Ann's", groups: ["cafes", "north"] }]

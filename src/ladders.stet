@@ -98,6 +98,7 @@ pub proof fn step_is_real(periods: [Period], terms: Terms, days: Span, period: P
 
 proof fn same_offers_same_steps(terms: Terms, day: Int, other_day: Int, steps: [Step]) {
   require are_right(steps, terms, day)
+  require terms.list_price.on(day) == terms.list_price.on(other_day)
   require every offer in terms.offers { offer.days.has(day) == offer.days.has(other_day) }
   claim are_right(steps, terms, other_day)
 }

@@ -1,13 +1,18 @@
 import ./offers { Offer }
-import ./samples { combination, offer, span }
+import ./samples { combination, offer, span, timeline }
 
 fn written(steps: [Step]) -> Text {
   steps.map(step => "{step.span.first}+ {step.value}").join(", ")
 }
 
-// The ladder for days 1 to 30, of a product that lists at 20.00.
-fn ladder_of(available: List<Offer>, rule: Str = "") -> List<Text> {
-  terms = Terms { list_price: 20.00, offers: available, combinations: [combination(rule)] }
+// The ladder for days 1 to 30, of a product that lists at 20.00 until it's revised.
+fn ladder_of(available: List<Offer>, rule: Str = "", revisions: [(Int, Price)] = []) -> List<Text> {
+  terms = Terms {
+    list_price: timeline(20.00, revisions),
+    offers: available,
+    combinations: [combination(rule)],
+  }
+
   ladder(terms, span(1, 30)).map(period => {
     "{period.span.first}-{period.span.last}: {written(period.value)}"
   })
@@ -59,4 +64,17 @@ test "offers at the edges of the book's dates" {
 test "the largest minimum still gets a step" {
   expect ladder_of([offer("volume", :amount_off(1.00), no_limit)])
     == ["1-30: 1+ 20.00, {no_limit}+ 19.00"]
+}
+
+test "a deal applies to the list price of the day" {
+  available = [offer("volume", :percent_off(10), 10)]
+  expect ladder_of(available, revisions: [(0, 30.00), (30, 21.00), (31, 40.00)])
+    == ["1-29: 1+ 30.00, 10+ 27.00", "30-30: 1+ 21.00, 10+ 18.90"]
+}
+
+test "a contract that holds its price through an increase leaves no new period" {
+  available = [offer("contract", :fixed_price(18.00))]
+  expect ladder_of(available, revisions: [(10, 21.00)]) == ["1-30: 1+ 18.00"]
+  expect ladder_of(available, revisions: [(10, 21.00), (20, 17.00)])
+    == ["1-19: 1+ 18.00", "20-30: 1+ 17.00"]
 }

@@ -1,4 +1,5 @@
 import ./samples { span }
+import ./timelines { Timeline }
 import ./wholesaler { Customer, Deal, Deals, Product, Wholesaler }
 
 test "a percentage that's halfway is rounded away from zero" {
@@ -11,7 +12,7 @@ test "a percentage that's halfway is rounded away from zero" {
 fn count_with(rice_cost: Price, salt_cost: Price) -> Int {
   ann = Customer { id: "ann", name: "Ann's", groups: [] }
   products = ["RICE", "SALT"].map(code => {
-    Product { code, name: code, category: none, case_size: 6, list_price: 20.00 }
+    Product { code, name: code, category: none, case_size: 6, list_price: Timeline(20.00) }
   })
 
   deal = Deal {

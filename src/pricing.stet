@@ -3,14 +3,15 @@
 import ./money { Price }
 import ./offers { Offer, keeps_order }
 import ./spans { Span }
+import ./timelines { Timeline }
 
 // Kinds of offer that may be used together: at most one of each, in this order.
 pub data Combination { kinds: List<Text> }
 
 // All that decides what one customer pays for one product.
-pub data Terms { list_price: Price, offers: List<Offer>, combinations: [Combination] }
+pub data Terms { list_price: Timeline, offers: List<Offer>, combinations: [Combination] }
 
-// A price for a case, and one choice of offers that leads to it from the list price.
+// A price for a case, and one choice of offers that leads to it from that day's list price.
 pub data Quote {
   price: Price,
   used: List<Offer>,
@@ -45,7 +46,7 @@ pub spec fn Terms.allows(self, day: Int, cases: Int, used: [Offer]) -> Bool {
 
 pub spec fn Terms.is_lowest(self, day: Int, cases: Int, price: Price) -> Bool {
   every used: List<Offer> {
-    if @allows(day, cases, used) { price <= price_after(@list_price, used) }
+    if @allows(day, cases, used) { price <= price_after(@list_price.on(day), used) }
   }
 }
 
@@ -53,7 +54,7 @@ pub spec fn Terms.is_lowest(self, day: Int, cases: Int, price: Price) -> Bool {
 pub spec fn Terms.gives(self, day: Int, cases: Int, price: Price) -> Bool {
   opaque
   @is_lowest(day, cases, price) and any used: List<Offer> {
-    @allows(day, cases, used) and price == price_after(@list_price, used)
+    @allows(day, cases, used) and price == price_after(@list_price.on(day), used)
   }
 }
 
@@ -112,10 +113,10 @@ pub fn is_eligible(offer: Offer, day: Int, cases: Int, kind: Str?) -> Bool {
 // a later offer end at a higher one.
 pub fn Terms.combined(self, day: Int, cases: Int, kinds: [Text]) -> Quote {
   claim @are_in_force(day, cases, result.used) and follows(result.used, kinds)
-  claim result.price == price_after(@list_price, result.used)
+  claim result.price == price_after(@list_price.on(day), result.used)
   claim @is_lowest_for(day, cases, kinds, result.price)
 
-  var quote = Quote { price: @list_price, used: [] }
+  var quote = Quote { price: @list_price.look_up(day), used: [] }
   for at, kind in kinds {
     invariant @are_in_force(day, cases, quote.used) and follows(quote.used, kinds[..at])
 
@@ -128,7 +129,7 @@ pub fn Terms.combined(self, day: Int, cases: Int, kinds: [Text]) -> Quote {
     // That's still so with this kind added, whether or not a choice uses it.
     prove every used: List<Offer> {
       if @are_in_force(day, cases, used) and follows(used, kinds[..at + 1]) {
-        quote.price <= price_after(@list_price, used)
+        quote.price <= price_after(@list_price.on(day), used)
       }
     } by {
       one_more_kind(self, day, cases, kinds[..at], kind, before, quote.price, used)
@@ -141,7 +142,7 @@ pub fn Terms.combined(self, day: Int, cases: Int, kinds: [Text]) -> Quote {
 pub spec fn Terms.is_lowest_for(self, day: Int, cases: Int, kinds: [Text], price: Price) -> Bool {
   every used: List<Offer> {
     if @are_in_force(day, cases, used) and follows(used, kinds) {
-      price <= price_after(@list_price, used)
+      price <= price_after(@list_price.on(day), used)
     }
   }
 }
@@ -162,19 +163,21 @@ proof fn one_more_kind(
   }
 
   require terms.are_in_force(day, cases, used), follows(used, kinds + [kind])
-  claim after <= price_after(terms.list_price, used)
+  claim after <= price_after(terms.list_price.on(day), used)
 
   // The earlier offers can't have beaten `before`, and the last one keeps two prices in order.
   if not follows(used, kinds) and used.last() is some(last) {
-    keeps_order(last.effect, before, price_after(terms.list_price, used[..used.size - 1]))
+    keeps_order(last.effect, before, price_after(terms.list_price.on(day), used[..used.size - 1]))
   }
 }
 
 // The quote has no offer, or one that beats the list price and each offer that's listed before it.
 pub spec fn Terms.is_first_single(self, day: Int, cases: Int, quote: Quote) -> Bool {
   quote.used.is_empty() or any at, offer in @offers {
-    quote.used == [offer] and quote.price < @list_price and every rival in @offers[..at] {
-      if rival.is_in_force(day, cases) { quote.price < rival.effect.applied_to(@list_price) }
+    quote.used == [offer] and quote.price < @list_price.on(day) and every rival in @offers[..at] {
+      if rival.is_in_force(day, cases) {
+        quote.price < rival.effect.applied_to(@list_price.on(day))
+      }
     }
   }
 }
@@ -187,7 +190,7 @@ pub spec fn Terms.is_first_row(self, day: Int, cases: Int, quote: Quote, row: In
       is_ahead = rival.size <= 1
         or any earlier in 0..row { follows(rival, @combinations[earlier].kinds) }
       if is_ahead and @are_in_force(day, cases, rival) {
-        quote.price < price_after(@list_price, rival)
+        quote.price < price_after(@list_price.on(day), rival)
       }
     }
 }
@@ -195,16 +198,18 @@ pub spec fn Terms.is_first_row(self, day: Int, cases: Int, quote: Quote, row: In
 // If several choices give the lowest price, a single offer wins, and then the first combination.
 pub fn Terms.quote(self, day: Int, cases: Int) -> Quote {
   claim @gives(day, cases, result.price)
-  claim @allows(day, cases, result.used) and result.price == price_after(@list_price, result.used)
+  claim @allows(day, cases, result.used)
+    and result.price == price_after(@list_price.on(day), result.used)
   claim if result.row is some(row) { @is_first_row(day, cases, result, row) }
   claim if result.row is none { @is_first_single(day, cases, result) }
 
-  var best = Quote { price: @list_price, used: [] }
+  var best = Quote { price: @list_price.look_up(day), used: [] }
   best.use_best(@offers, day, cases, none)
   spec single = best.price
   for at, combination in @combinations {
     invariant best.price <= single
-    invariant @allows(day, cases, best.used) and best.price == price_after(@list_price, best.used)
+    invariant @allows(day, cases, best.used)
+      and best.price == price_after(@list_price.on(day), best.used)
 
     // No combination so far gives a lower price.
     invariant every seen in @combinations[..at] {
@@ -218,7 +223,7 @@ pub fn Terms.quote(self, day: Int, cases: Int) -> Quote {
   best
 }
 
-// Splits the days wherever an offer starts or ends.
+// Splits the days wherever an offer starts or ends, or the list price is revised.
 pub fn Terms.steady_days(self, days: Span) -> List<Span> {
   claim days.is_split_into(result)
   claim every piece in result {
@@ -229,7 +234,14 @@ pub fn Terms.steady_days(self, days: Span) -> List<Span> {
     }
   }
 
-  days.split(@offers.map(offer => offer.days.first) + @offers.map(offer => offer.days.last + 1))
+  claim every piece in result {
+    every day: Int {
+      if piece.has(day) { @list_price.on(day) == @list_price.on(piece.first) }
+    }
+  }
+
+  offer_cuts = @offers.map(offer => offer.days.first) + @offers.map(offer => offer.days.last + 1)
+  days.split(offer_cuts + @list_price.cuts_in(days))
 }
 
 // Splits the quantities at the minimum of each of that day's offers.
@@ -262,6 +274,7 @@ pub proof fn same_offers_same_price(
   price: Price,
 ) {
   require terms.gives(day, cases, price)
+  require terms.list_price.on(day) == terms.list_price.on(other_day)
   require every offer in terms.offers {
     offer.is_in_force(day, cases) == offer.is_in_force(other_day, other_cases)
   }
@@ -274,7 +287,7 @@ pub proof fn one_price(terms: Terms, day: Int, cases: Int, a: Price, b: Price) {
   claim a == b
 }
 
-// Whatever else is on offer, nobody pays more than the list price or a price that they've agreed.
+// Whatever else is on offer, nobody pays more than that day's list price or an agreed price.
 pub proof fn agreed_price_is_honored(
   terms: Terms,
   day: Int,
@@ -283,7 +296,7 @@ pub proof fn agreed_price_is_honored(
   agreed: Offer,
 ) {
   require terms.gives(day, cases, price)
-  claim 0 <= price <= terms.list_price
+  claim 0 <= price <= terms.list_price.on(day)
   claim if terms.offers.has(agreed) and agreed.effect is :fixed_price(fixed) {
     if agreed.days.first <= day <= agreed.days.last and cases >= agreed.min_cases { price <= fixed }
   }

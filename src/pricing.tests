@@ -3,7 +3,7 @@ import ./samples { combination, offer, span }
 // Quotes a product that lists at 20.00, as in "17.00 contract promotion".
 fn quoted(available: List<Offer>, rules: [Str], day: Int = 5, cases: Int = 1) -> Text {
   combinations = rules.map(kinds => combination(kinds))
-  quote = Terms { list_price: 20.00, offers: available, combinations }.quote(day, cases)
+  quote = Terms { list_price: Timeline(20.00), offers: available, combinations }.quote(day, cases)
   (["{quote.price}"] + quote.used.map(used => used.id)).join(" ")
 }
 

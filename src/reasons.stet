@@ -1,6 +1,7 @@
 // Finds the offers behind a step's price. A step that was merged can have different ones on some of
 // its days, or for some of its quantities.
 
+import ./money { Price }
 import ./offers { Effect, Offer }
 import ./pricing { Terms }
 import ./spans { Run, Span, add_run, are_merged, tile }
@@ -12,6 +13,9 @@ pub data Citation { id: Text, kind: Text, effect: Effect }
 
 // The offers that are used, and the numbers of cases that they're used for.
 pub type Reason = Run<List<Citation>>
+
+// The list price of some days, and the reasons that start from it.
+pub data Explanation { list_price: Price, reasons: List<Reason> }
 
 pub fn cite(offer: Offer) -> Citation {
   claim result.id == offer.id and result.kind == offer.kind and result.effect == offer.effect
@@ -34,20 +38,25 @@ pub spec fn are_true(reasons: [Reason], terms: Terms, day: Int) -> Bool {
   }
 }
 
-// Returns runs of days, each with its reasons. A new run or reason only starts where one changes.
-pub fn find(terms: Terms, days: Span, quantities: Span) -> List<Run<List<Reason>>> {
+// Returns runs of days, each with its list price and reasons. A new run or reason only starts where
+// one of those changes.
+pub fn find(terms: Terms, days: Span, quantities: Span) -> List<Run<Explanation>> {
   claim tile(result, days.first, days.last) and are_merged(result)
   claim every period in result {
-    tile(period.value, quantities.first, quantities.last) and are_merged(period.value)
+    tile(period.value.reasons, quantities.first, quantities.last)
+      and are_merged(period.value.reasons)
   }
 
   claim every period in result {
     every day: Int {
-      if period.span.has(day) { are_true(period.value, terms, day) }
+      if period.span.has(day) {
+        period.value.list_price == terms.list_price.on(day)
+          and are_true(period.value.reasons, terms, day)
+      }
     }
   }
 
-  var periods = List<Run<List<Reason>>>()
+  var periods = List<Run<Explanation>>()
   pieces = terms.steady_days(days)
   for at, piece in pieces {
     invariant tile(periods, days.first, if at == 0 { days.first - 1 } else { pieces[at - 1].last })
@@ -59,7 +68,8 @@ pub fn find(terms: Terms, days: Span, quantities: Span) -> List<Run<List<Reason>
       same_offers_same_reasons(terms, piece.first, day, reasons)
     }
 
-    add_run(edit periods, piece, reasons)
+    list_price = terms.list_price.look_up(piece.first)
+    add_run(edit periods, piece, Explanation { list_price, reasons })
   }
 
   periods
@@ -101,6 +111,7 @@ proof fn same_offers_same_reason(
   cited: [Citation],
 ) {
   require explains(cited, terms, day, cases)
+  require terms.list_price.on(day) == terms.list_price.on(other_day)
   require every offer in terms.offers {
     offer.is_in_force(day, cases) == offer.is_in_force(other_day, other_cases)
   }
@@ -110,6 +121,7 @@ proof fn same_offers_same_reason(
 
 proof fn same_offers_same_reasons(terms: Terms, day: Int, other_day: Int, reasons: [Reason]) {
   require are_true(reasons, terms, day)
+  require terms.list_price.on(day) == terms.list_price.on(other_day)
   require every offer in terms.offers { offer.days.has(day) == offer.days.has(other_day) }
   claim are_true(reasons, terms, other_day)
 }

@@ -1,9 +1,15 @@
 import ./samples { combination, offer, span }
+import ./timelines { Timeline }
 
 // The reasons for 1 to 20 cases on days 1 to 30, of a product that lists at 20.00.
 fn reasons_for(available: List<Offer>, rule: Str = "") -> List<Text> {
-  terms = Terms { list_price: 20.00, offers: available, combinations: [combination(rule)] }
-  find(terms, span(1, 30), span(1, 20)).flat_map(period => period.value.map(reason => {
+  terms = Terms {
+    list_price: Timeline(20.00),
+    offers: available,
+    combinations: [combination(rule)],
+  }
+
+  find(terms, span(1, 30), span(1, 20)).flat_map(period => period.value.reasons.map(reason => {
     ids = reason.value.map(used => used.id).join(" ")
     "days {period.span.first}-{period.span.last}, cases {reason.span.first}-{reason.span.last}: {ids}"
   }))

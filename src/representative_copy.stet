@@ -65,13 +65,13 @@ fn margin_cells(margin: Margin) -> Html {
 fn reason_lines(terms: Terms, days: Span, cases: Span) -> List<Html> {
   var lines = List<Html>()
   for part in reasons.find(terms, days, cases) {
-    for reason in part.value {
+    for reason in part.value.reasons {
       var limits = List<Text>()
       if part.span != days { limits.push(pages.days_text(part.span)) }
       if reason.span != cases { limits.push("cases {pages.cases_text(reason.span)}") }
 
       label: Html = if limits.is_empty() { "" } else { "<i>{limits.join(", ")}:</i> " }
-      lines.push("<div>{label}{working(terms.list_price, reason.value)}</div>")
+      lines.push("<div>{label}{working(part.value.list_price, reason.value)}</div>")
     }
   }
 

@@ -1,4 +1,5 @@
-import ./samples { combination, offer, span }
+import ./samples { combination, offer, span, timeline }
+import ./timelines { Timeline }
 
 fn cells(price: Price, cost: Price) -> Text {
   margin_cells(Margin.new(price, cost))
@@ -28,7 +29,7 @@ test "the working shows each offer and the price after it" {
 
 test "a reason for part of a step says which part" {
   terms = Terms {
-    list_price: 20.00,
+    list_price: Timeline(20.00),
     offers: [
       offer("promotion", :amount_off(2.00), 10, span(5, 9)),
       offer("volume", :percent_off(10)),
@@ -41,4 +42,19 @@ test "a reason for part of a step says which part" {
     "<div><i>6 Jan 1970 – 10 Jan 1970, cases 1–9:</i> List 20.00 → 18.00 (volume volume, 10% off)</div>",
     "<div><i>6 Jan 1970 – 10 Jan 1970, cases 10–19:</i> List 20.00 → 18.00 (promotion promotion, 2.00 off)</div>",
   ]
+}
+
+test "a reason is given again if its list price really changes" {
+  terms = Terms {
+    list_price: timeline(20.00, [(3, 20.00), (5, 21.00)]),
+    offers: [offer("contract", :fixed_price(18.00))],
+    combinations: [],
+  }
+
+  expect reason_lines(terms, span(0, 9), span(1, 19)).map(line => Text(line.text())) == [
+    "<div><i>1 Jan 1970 – 5 Jan 1970:</i> List 20.00 → 18.00 (contract contract)</div>",
+    "<div><i>6 Jan 1970 – 10 Jan 1970:</i> List 21.00 → 18.00 (contract contract)</div>",
+  ]
+  expect reason_lines(terms, span(5, 9), span(1, 19)).map(line => Text(line.text()))
+    == ["<div>List 21.00 → 18.00 (contract contract)</div>"]
 }

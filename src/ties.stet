@@ -8,9 +8,9 @@ import ./pricing { Terms, follows, is_eligible, price_after }
 // allowed choice that does.
 pub spec fn is_first_choice(used: [Offer], terms: Terms, day: Int, cases: Int) -> Bool {
   opaque
-  price = price_after(terms.list_price, used)
+  price = price_after(terms.list_price.on(day), used)
   terms.allows(day, cases, used) and terms.gives(day, cases, price) and every rival: List<Offer> {
-    if terms.allows(day, cases, rival) and price_after(terms.list_price, rival) == price {
+    if terms.allows(day, cases, rival) and price_after(terms.list_price.on(day), rival) == price {
       used == rival or goes_before(used, rival, terms)
     }
   }
@@ -149,12 +149,12 @@ proof fn needs_last_kind(
     )
 
   if follows(used, kinds[..kinds.size - 1]) {
-    all_keep_order(later, lowest, price_after(terms.list_price, used))
+    all_keep_order(later, lowest, price_after(terms.list_price.on(day), used))
   } else if used.last() is some(last) {
     all_keep_order(
       [last.effect] + later,
       lowest,
-      price_after(terms.list_price, used[..used.size - 1]),
+      price_after(terms.list_price.on(day), used[..used.size - 1]),
     )
   }
 }
@@ -171,7 +171,7 @@ spec fn reaches(
 ) -> Bool {
   terms.are_in_force(day, cases, used)
     and follows(used, kinds)
-    and after_all(later, price_after(terms.list_price, used)) <= price
+    and after_all(later, price_after(terms.list_price.on(day), used)) <= price
 }
 
 spec fn after_all(effects: [Effect], price: Price) -> Price {
@@ -210,7 +210,8 @@ proof fn goes_one_way(a: [Offer], b: [Offer], kinds: [Text], terms: Terms) {
 // A reason never names an offer that makes no difference: without it, the price would be higher.
 pub proof fn every_offer_counts(used: List<Offer>, terms: Terms, day: Int, cases: Int, at: Int) {
   require is_first_choice(used, terms, day, cases), 0 <= at < used.size
-  claim price_after(terms.list_price, used.without(at)) > price_after(terms.list_price, used)
+  claim price_after(terms.list_price.on(day), used.without(at))
+    > price_after(terms.list_price.on(day), used)
 
   if first_row(used, terms) is some(row) {
     fewer_go_first(used, at, terms.combinations[row].kinds, terms)

@@ -1,9 +1,10 @@
 import ./samples { combination, offer }
+import ./timelines { Timeline }
 
 // The reason for the price of a product that lists at 20.00.
 fn chosen(available: List<Offer>, rules: [Str]) -> Text {
   combinations = rules.map(kinds => combination(kinds))
-  terms = Terms { list_price: 20.00, offers: available, combinations }
+  terms = Terms { list_price: Timeline(20.00), offers: available, combinations }
   first_choice(terms, 5, 1).map(used => used.id).join(" ")
 }
 

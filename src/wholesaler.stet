@@ -4,11 +4,12 @@ import ./money { Price }
 import ./offers { Effect, Offer }
 import ./pricing { Combination, Terms }
 import ./spans { Span }
+import ./timelines { Timeline }
 
 pub type Count = Int where it >= 1
 
 // What any customer may know about a product. Its cost is kept apart, in `Wholesaler.costs`.
-pub data Product { code: Text, name: Text, category: Text?, case_size: Count, list_price: Price }
+pub data Product { code: Text, name: Text, category: Text?, case_size: Count, list_price: Timeline }
 
 pub data Customer { id: Text, name: Text, groups: List<Text> }
 

@@ -1,11 +1,13 @@
 import ./samples { span }
 
-const beans = Product {
-  code: "BEANS",
-  name: "Beans",
-  category: "cans",
-  case_size: 12,
-  list_price: 20.00,
+fn beans() -> Product {
+  Product {
+    code: "BEANS",
+    name: "Beans",
+    category: "cans",
+    case_size: 12,
+    list_price: Timeline(20.00),
+  }
 }
 
 fn deal(id: Str, audience: Audience, scope: Scope, minimum: Minimum = :cases(1)) -> Deal {
@@ -15,14 +17,14 @@ fn deal(id: Str, audience: Audience, scope: Scope, minimum: Minimum = :cases(1))
 fn offered_to_ann(deals: List<Deal>) -> List<Text> {
   ann = Customer { id: "ann", name: "Ann's", groups: ["cafes", "north", "cafes"] }
   wholesaler = Wholesaler {
-    products: [beans],
+    products: [beans()],
     costs: Map(),
     customers: [ann],
     deals: Deals(deals),
     combinations: [],
   }
 
-  wholesaler.account(ann).terms(beans).offers.map(offer => offer.id)
+  wholesaler.account(ann).terms(beans()).offers.map(offer => offer.id)
 }
 
 test "a customer gets their own deals, their groups' and everyone's" {
