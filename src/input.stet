@@ -3,7 +3,6 @@
 
 import time
 import unicode
-import ./money { Price }
 import ./offers { Effect }
 import ./pricing { Combination }
 import ./sheets { BadRow, BadSheet, Layout, Row }
@@ -92,7 +91,7 @@ pub fn read<E>(contents: fn(Str) -> Text fails E) -> Wholesaler {
 }
 
 // Each product has a cost, and no other product has its code.
-spec fn have_own_costs(products: [Product], costs: Map<Text, Price>) -> Bool {
+spec fn have_own_costs(products: [Product], costs: Map<Text, Timeline>) -> Bool {
   products.all_distinct(product => product.code)
     and every product in products { costs.has(product.code) }
 }
@@ -148,11 +147,13 @@ spec fn categories_have_one_spelling(products: [Product]) -> Bool {
   }
 }
 
-fn read_catalog(text: Str) -> (List<Product>, Map<Text, Price>) {
+fn read_catalog(text: Str) -> (List<Product>, Map<Text, Timeline>) {
   claim if succeeds { have_own_costs(result.0, result.1) }
   claim if succeeds { categories_have_one_spelling(result.0) }
 
-  var products = List<Product>(), costs = Map<Text, Price>(), categories = Spellings.new("category")
+  var products = List<Product>()
+  var costs = Map<Text, Timeline>()
+  var categories = Spellings.new("category")
   catalog_layout.each_row(text, row => {
     invariant every product in products {
       if product.category is some(category) { categories.has(category) }
@@ -172,7 +173,7 @@ fn read_catalog(text: Str) -> (List<Product>, Map<Text, Price>) {
     }
 
     if product.category is some(category) { categories.add(category) }
-    costs[product.code] = row.amount("cost")
+    costs[product.code] = Timeline(row.amount("cost"))
     products.push(product)
   })
 

@@ -46,7 +46,7 @@ test "the files are read as they're written" {
       list_price: Timeline(20.00),
     },
   ]
-  expect found.costs.get("BEANS") == 14.00
+  expect found.costs.get("BEANS") == Timeline(14.00)
   expect found.customers == [Customer { id: "ann", name: "Ann's", groups: ["cafes", "north"] }]
   expect found.combinations == [Combination { kinds: ["contract", "promotion"] }]
   expect found.deals.all.map(deal => "{deal.id} {deal.kind}")

@@ -4,7 +4,8 @@ import ./books { Book, Entry }
 import ./ladders { Period }
 import ./money { Money, Price }
 import ./pricing { Terms }
-import ./spans { Span }
+import ./spans { Run, Span, are_merged, tile }
+import ./timelines { Timeline }
 
 pub type Tenths = Decimal(1)
 
@@ -30,59 +31,76 @@ pub fn Margin.new(price: Price, cost: Price) -> Margin {
   Margin { price, cost, amount, percent }
 }
 
-pub fn cost_of(entry: Entry, costs: Map<Text, Price>) -> Price {
+// The margins of a price, for each stretch of its days with the same cost.
+pub fn during(days: Span, price: Price, cost: Timeline) -> List<Run<Margin>> {
+  claim tile(result, days.first, days.last) and are_merged(result)
+  claim every run in result {
+    run.value.price == price and every day: Int {
+      if run.span.has(day) { run.value.cost == cost.on(day) }
+    }
+  }
+
+  cost.during(days).map(run => Run { span: run.span, value: Margin.new(price, run.value) })
+}
+
+pub fn cost_of(entry: Entry, costs: Map<Text, Timeline>) -> Timeline {
   claim costs.get(entry.product.code) == result
 
   costs.get(entry.product.code) else panic("every product is read with its cost")
 }
 
-pub spec fn has_step_below(ladder: [Period], cost: Price) -> Bool {
+// Some step's price is below the cost of one of its own days.
+pub spec fn has_step_below(ladder: [Period], cost: Timeline) -> Bool {
   any period in ladder {
-    any step in period.value { step.value < cost }
+    any step in period.value {
+      any day: Int { period.span.has(day) and step.value < cost.on(day) }
+    }
   }
 }
 
-pub fn count_products_below_cost(book: Book, costs: Map<Text, Price>) -> Int {
+fn loses_money(ladder: [Period], cost: Timeline) -> Bool {
+  claim result == has_step_below(ladder, cost)
+
+  ladder.any(period => {
+    cost.during(period.span).any(run => period.value.any(step => step.value < run.value))
+  })
+}
+
+pub fn count_products_below_cost(book: Book, costs: Map<Text, Timeline>) -> Int {
   claim result == book.entries.count(entry => {
     costs.get(entry.product.code) is some(cost) and has_step_below(entry.ladder, cost)
   })
 
-  book.entries.count(entry => {
-    cost = cost_of(entry, costs)
-    entry.ladder.any(period => period.value.any(step => step.value < cost))
-  })
+  book.entries.count(entry => loses_money(entry.ladder, cost_of(entry, costs)))
 }
 
-// So a product is counted just if the rules price some order of it below its cost.
-pub proof fn counts_real_losses(ladder: List<Period>, terms: Terms, days: Span, cost: Price) {
+// So a product is counted just if the rules price some order of it below that same day's cost.
+pub proof fn counts_real_losses(ladder: List<Period>, terms: Terms, days: Span, cost: Timeline) {
   require ladders.is_ladder(ladder, terms, days)
   claim if has_step_below(ladder, cost) {
     any day: Int {
       any cases: Int {
         any price: Price {
-          days.has(day) and cases >= 1 and terms.gives(day, cases, price) and price < cost
+          days.has(day) and cases >= 1 and terms.gives(day, cases, price) and price < cost.on(day)
         }
       }
     }
   }
 
-  if ladder.first_where(period => period.value.any(step => step.value < cost)) is some(period)
-      and period.value.first_where(step => step.value < cost) is some(step) {
-    ladders.step_is_real(ladder, terms, days, period, step)
-  }
+  spans.covers_just(ladder, days.first, days.last)
 }
 
 pub proof fn counts_every_loss(
   ladder: List<Period>,
   terms: Terms,
   days: Span,
-  cost: Price,
+  cost: Timeline,
   day: Int,
   cases: Int,
   price: Price,
 ) {
   require ladders.is_ladder(ladder, terms, days)
-  require days.has(day), cases >= 1, terms.gives(day, cases, price), price < cost
+  require days.has(day), cases >= 1, terms.gives(day, cases, price), price < cost.on(day)
   claim has_step_below(ladder, cost)
 
   // Some period has the day, one of its steps has the quantity, and that step has this price.

@@ -1,5 +1,4 @@
-import ./samples { span }
-import ./timelines { Timeline }
+import ./samples { span, timeline }
 import ./wholesaler { Customer, Deal, Deals, Product, Wholesaler }
 
 test "a percentage that's halfway is rounded away from zero" {
@@ -9,7 +8,7 @@ test "a percentage that's halfway is rounded away from zero" {
 }
 
 // Both products list at 20.00, and are 18.00 for 5 or more cases on the book's last day.
-fn count_with(rice_cost: Price, salt_cost: Price) -> Int {
+fn count_with(rice_cost: Price, salt_cost: Price, rice_revisions: [(Int, Price)] = []) -> Int {
   ann = Customer { id: "ann", name: "Ann's", groups: [] }
   products = ["RICE", "SALT"].map(code => {
     Product { code, name: code, category: none, case_size: 6, list_price: Timeline(20.00) }
@@ -25,7 +24,8 @@ fn count_with(rice_cost: Price, salt_cost: Price) -> Int {
     effect: :percent_off(10),
   }
 
-  costs: Map<Text, Price> = Map.of_pairs([("SALT", salt_cost), ("RICE", rice_cost)])
+  costs: Map<Text, Timeline> =
+    Map.of_pairs([("SALT", Timeline(salt_cost)), ("RICE", timeline(rice_cost, rice_revisions))])
   seller = Wholesaler { products, costs, customers: [ann], deals: Deals([deal]), combinations: [] }
   count_products_below_cost(Book.new(seller.account(ann), span(1, 30)), costs)
 }
@@ -34,4 +34,11 @@ test "a product counts once, however many of its prices are below cost" {
   expect count_with(18.00, 0) == 0
   expect count_with(each(18.01, 20.01), 18.00) == 1
   expect count_with(18.01, 25.00) == 2
+}
+
+test "a price is only compared with the cost of its own days" {
+  expect count_with(19.00, 0, [(30, 18.00), (31, 25.00)]) == 0
+  expect count_with(25.00, 0, [(1, 18.00)]) == 0
+  expect count_with(18.00, 0, [(30, 18.01)]) == 1
+  expect count_with(18.00, 0, [(12, 20.01), (13, 18.00)]) == 1
 }

@@ -8,7 +8,8 @@ import ./money { Price }
 import ./pages { Row, Table, amount_text }
 import ./pricing { Terms }
 import ./reasons { Citation }
-import ./spans { Span }
+import ./spans { Run, Span }
+import ./timelines { Timeline }
 import ./wholesaler { Account }
 
 const introduction: Html =
@@ -16,13 +17,13 @@ const introduction: Html =
 
 const headings: Html = "<th class='number'>Cost</th><th class='number'>Margin</th><th class='number'>Of price</th><th>Reason</th>"
 
-pub fn page(book: Book, account: Account, costs: Map<Text, Price>) -> Html {
+pub fn page(book: Book, account: Account, costs: Map<Text, Timeline>) -> Html {
   claim pages.ends_with_table(result, table_of(book, account, costs))
 
   pages.page("Representative's copy", book, introduction, headings, table_of(book, account, costs))
 }
 
-pub fn table_of(book: Book, account: Account, costs: Map<Text, Price>) -> Table {
+pub fn table_of(book: Book, account: Account, costs: Map<Text, Timeline>) -> Table {
   claim result.size == book.entries.size
   claim every at, entry in book.entries {
     costs.get(entry.product.code) is some(cost)
@@ -34,31 +35,49 @@ pub fn table_of(book: Book, account: Account, costs: Map<Text, Price>) -> Table 
   )
 }
 
-fn rows_of(entry: Entry, terms: Terms, cost: Price) -> List<Html> {
-  // Each row is the customer's, followed by the margin at its price and the reasons for its step.
+fn rows_of(entry: Entry, terms: Terms, cost: Timeline) -> List<Html> {
+  // Each row is the customer's, followed by the margins at its price and the reasons for its step.
   claim result.size == pages.rows_of(entry).size
   claim every at, row in pages.rows_of(entry) {
     result[at].text().bytes
       == row.cells.text().bytes
-        + margin_cells(Margin.new(row.step.value, cost)).text().bytes
+        + margin_cells(margins.during(row.days, row.step.value, cost)).text().bytes
         + reason_cell(terms, row.days, row.step.span).text().bytes
   }
 
   pages.rows_of(entry).map(row => extended(row, terms, cost))
 }
 
-fn extended(row: Row, terms: Terms, cost: Price) -> Html {
-  margin = Margin.new(row.step.value, cost)
-  "{row.cells}{margin_cells(margin)}{reason_cell(terms, row.days, row.step.span)}"
+fn extended(row: Row, terms: Terms, cost: Timeline) -> Html {
+  stretches = margins.during(row.days, row.step.value, cost)
+  "{row.cells}{margin_cells(stretches)}{reason_cell(terms, row.days, row.step.span)}"
 }
 
 fn reason_cell(terms: Terms, days: Span, cases: Span) -> Html {
   "<td>{reason_lines(terms, days, cases)}</td>"
 }
 
-fn margin_cells(margin: Margin) -> Html {
-  warning: Html = if margin.amount < 0 { " <strong>below cost</strong>" } else { "" }
-  "<td class='number'>{amount_text(margin.cost)}</td><td class='number'>{amount_text(margin.amount)}{warning}</td><td class='number'>{margin.percent}%</td>"
+// With several costs, each cell has a line for each. These cells never wrap, so the lines stay
+// level.
+fn margin_cells(stretches: [Run<Margin>]) -> Html {
+  if stretches is [only] {
+    margin = only.value
+    return "<td class='number'>{amount_text(margin.cost)}</td><td class='number'>{amount_text(margin.amount)}{loss_mark(margin)}</td><td class='number'>{margin.percent}%</td>"
+  }
+
+  var costs = List<Html>(), amounts = List<Html>(), percents = List<Html>()
+  for stretch in stretches {
+    margin = stretch.value
+    costs.push("<div><i>{pages.days_text(stretch.span)}:</i> {amount_text(margin.cost)}</div>")
+    amounts.push("<div>{amount_text(margin.amount)}{loss_mark(margin)}</div>")
+    percents.push("<div>{margin.percent}%</div>")
+  }
+
+  "<td class='number'>{costs}</td><td class='number'>{amounts}</td><td class='number'>{percents}</td>"
+}
+
+fn loss_mark(margin: Margin) -> Html {
+  if margin.amount < 0 { " <strong>below cost</strong>" } else { "" }
 }
 
 // A line only names its dates or its quantities if they're less than the whole step's.

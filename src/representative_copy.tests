@@ -1,8 +1,7 @@
 import ./samples { combination, offer, span, timeline }
-import ./timelines { Timeline }
 
-fn cells(price: Price, cost: Price) -> Text {
-  margin_cells(Margin.new(price, cost))
+fn cells(price: Price, cost: Price, revisions: [(Int, Price)] = []) -> Text {
+  margin_cells(margins.during(span(0, 9), price, timeline(cost, revisions)))
     .text()
     .replace("<td class='number'>", "")
     .replace("</td>", "|")
@@ -14,6 +13,19 @@ test "a margin is the price less the cost, and its share of the price" {
   expect cells(18.00, 0) == "0.00|18.00|100.0%|"
   expect cells(38.70, 41.00) == "41.00|-2.30 <strong>below cost</strong>|-5.9%|"
   expect cells(0.01, 999_999_999_999.99).contains("|-999,999,999,999.98 <strong>")
+}
+
+test "each stretch of days with the same cost gets a line, and only a loss is marked" {
+  expect cells(18.00, 14.00, [(5, 18.01), (6, 14.00), (8, 14.00)]).split('|').list() == [
+    "<div><i>1 Jan 1970 – 5 Jan 1970:</i> 14.00</div><div><i>6 Jan 1970:</i> 18.01</div><div><i>7 Jan 1970 – 10 Jan 1970:</i> 14.00</div>",
+    "<div>4.00</div><div>-0.01 <strong>below cost</strong></div><div>4.00</div>",
+    "<div>22.2%</div><div>-0.1%</div><div>22.2%</div>",
+    "",
+  ]
+}
+
+test "a row with one cost has no lines, whatever the cost is on other days" {
+  expect cells(18.00, 19.00, [(0, 14.00), (5, 14.00), (10, 19.00)]) == "14.00|4.00|22.2%|"
 }
 
 test "the working shows each offer and the price after it" {

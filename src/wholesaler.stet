@@ -1,6 +1,5 @@
 // All that the wholesaler knows, and the part of it that concerns one customer.
 
-import ./money { Price }
 import ./offers { Effect, Offer }
 import ./pricing { Combination, Terms }
 import ./spans { Span }
@@ -34,7 +33,7 @@ pub type Deals { pub readonly all: List<Deal>, positions: Map<Audience, List<Int
 
 pub data Wholesaler {
   products: List<Product>,
-  costs: Map<Text, Price>,  // The cost of a case, by product code.
+  costs: Map<Text, Timeline>,  // The cost of a case, by product code.
   customers: List<Customer>,
   deals: Deals,
   combinations: List<Combination>,
