@@ -8,6 +8,9 @@ pub type Price = Money where 0 <= it < 1_000_000_000_000
 pub type Hundredths = Decimal(2)
 pub type Percent = Hundredths where 0 < it < 100
 
+// A percentage by which a figure goes up, or down if it's negative.
+pub type Rise = Hundredths where it > -100
+
 // Rounds to the nearest cent, and gives half a cent to the customer.
 pub fn less_percent(price: Price, percent: Percent) -> Price {
   // The result is less than half a cent above the exact price, and at most half a cent below it.
@@ -17,7 +20,29 @@ pub fn less_percent(price: Price, percent: Percent) -> Price {
   Money.units((price.units * (10_000 - percent.units) + 4999) / 10_000)
 }
 
+// Rounds to the nearest cent, with half a cent going down. It's none for a trillion or more.
+pub fn plus_percent(price: Price, rise: Rise) -> Price? {
+  claim never panics
+  claim if result is some(raised) {
+    -5000 <= raised.units * 10_000 - price.units * (10_000 + rise.units) < 5000
+  }
+
+  // The exact amount, in ten-thousandths of a cent, is above 999,999,999,999.995.
+  claim (result is none) == (price.units * (10_000 + rise.units) > 999_999_999_999_995_000)
+
+  cents = (i128(price.units) * (i128(rise.units) + 10_000) + 4999) / 10_000
+  Price.of(Money.units(try Int.of(cents)))
+}
+
 expect less_percent(24.00, 5) == 22.80
 expect less_percent(0.10, 5) == 0.09
 expect less_percent(0.10, 4.99) == 0.10
 expect less_percent(999_999_999_999.99, 0.01) == 999_899_999_999.99
+expect plus_percent(14.00, 6) == 14.84
+expect plus_percent(10.10, 5) == 10.60
+expect plus_percent(10.10, 5.01) == 10.61
+expect plus_percent(10.10, -5) == 9.59
+expect plus_percent(999_999_999_999.99, 0) == 999_999_999_999.99
+expect plus_percent(500_000_000_000, 100) is none
+expect plus_percent(999_999_999_999.99, 90_000_000_000_000_000) is none
+expect plus_percent(0, 90_000_000_000_000_000) == 0

@@ -1,0 +1,119 @@
+// Works out a product's list price or cost on every day, from the catalog's and the dated changes.
+
+import ./money { Price, Rise }
+import ./timelines { Revision, Timeline }
+import ./wholesaler { Product, Scope }
+
+pub table Figure | title: Str {
+  list_price     | "list price"
+  cost           | "cost"
+}
+
+pub type Adjustment = amount(Price) | percent(Rise)
+
+// What a line of changes.csv does to one figure.
+pub data Change { line: Int, adjustment: Adjustment }
+
+// The changes of one figure, by their scope and then their day.
+pub type Changes { pub readonly figure: Figure, by_scope: Map<Scope, Map<Int, Change>> }
+
+// A change that's `refused` would take the figure out of range, and leaves it as it was.
+pub data Outcome { timeline: Timeline, refused: List<Change> }
+
+pub fn Changes.new(figure: Figure) -> Changes { Changes { figure, by_scope: Map() } }
+
+pub fn Changes.get(self, scope: Scope, day: Int) -> Change? {
+  try (try @by_scope.get(scope)).get(day)
+}
+
+pub fn Changes.add(edit self, scope: Scope, day: Int, change: Change) {
+  require @get(scope, day) is none
+  claim @figure == old @figure and @get(scope, day) == change
+  claim every other: Scope {
+    every other_day: Int {
+      (other == scope and other_day == day)
+        or @get(other, other_day) == (old self).get(other, other_day)
+    }
+  }
+
+  @by_scope.get_or_insert(scope, Map()).put(day, change)
+}
+
+// The figure after a change, or none if that's out of range.
+fn Figure.adjusted(self, before: Price, adjustment: Adjustment) -> Price? {
+  claim never panics
+  claim if result is some(after) { after > 0 or self is :cost }
+
+  after = match adjustment {
+    :amount(amount) => amount
+    :percent(rise) => try money.plus_percent(before, rise)
+  }
+
+  if after == 0 and self is :list_price { none } else { after }
+}
+
+// The one change that counts on a day: the product's own, else its category's, else everything's.
+pub spec fn Changes.counting(self, product: Product, day: Int) -> Change? {
+  if @get(:product(product.code), day) is some(own) { return own }
+  if product.category is some(category) and @get(:category(category), day) is some(shared) {
+    return shared
+  }
+
+  @get(:everything, day)
+}
+
+fn Changes.for_product(self, product: Product) -> Map<Int, Change> {
+  claim every day: Int { result.get(day) == @counting(product, day) }
+
+  // Each scope is narrower than the one before, and replaces its changes.
+  var found = Map<Int, Change>()
+  @put_into(edit found, :everything)
+  if product.category is some(category) { @put_into(edit found, :category(category)) }
+  @put_into(edit found, :product(product.code))
+  found
+}
+
+fn Changes.put_into(self, edit found: Map<Int, Change>, scope: Scope) {
+  claim every day: Int {
+    found.get(day) == (@get(scope, day) else (old found).get(day))
+  }
+
+  by_day = @by_scope.get(scope) else return
+  for day, change in by_day { found[day] = change }
+}
+
+// What the day's change makes of the figure of the day before, or none if that's out of range.
+pub spec fn Changes.due(self, product: Product, day: Int, timeline: Timeline) -> Price? {
+  before = timeline.on(day - 1)
+  change = @counting(product, day) else return before
+  @figure.adjusted(before, change.adjustment)
+}
+
+// The product's figure starts at `first`, and takes the changes that count in date order.
+pub fn Changes.outcome(self, product: Product, first: Price) -> Outcome {
+  claim result.timeline.first == first
+  claim if result.refused.is_empty() {
+    every day: Int {
+      @due(product, day, result.timeline) == result.timeline.on(day)
+    }
+  }
+
+  claim every change in result.refused {
+    any day: Int {
+      @counting(product, day) == change and @due(product, day, result.timeline) is none
+    }
+  }
+
+  found = @for_product(product)
+  var revisions = List<Revision>(), refused = List<Change>(), value = first
+  for day in found.keys().sorted() {
+    if @figure.adjusted(value, found[day].adjustment) is some(after) {
+      value = after
+      revisions.push(Revision { day, value })
+    } else {
+      refused.push(found[day])
+    }
+  }
+
+  Outcome { timeline: Timeline(first, revisions), refused }
+}
