@@ -117,3 +117,38 @@ pub fn Changes.outcome(self, product: Product, first: Price) -> Outcome {
 
   Outcome { timeline: Timeline(first, revisions), refused }
 }
+
+// Gives each product its list prices and its costs. Returns what's wrong with each line that would
+// take a figure out of range.
+pub fn apply(
+  list_changes: Changes,
+  cost_changes: Changes,
+  edit products: List<Product>,
+  edit costs: Map<Text, Timeline>,
+) -> Map<Int, Text> {
+  var mistakes = Map<Int, Text>()
+  for edit product in products {
+    product.list_price = list_changes.revised(product, product.list_price.first, edit mistakes)
+    costs[product.code] = cost_changes.revised(product, costs[product.code].first, edit mistakes)
+  }
+
+  mistakes
+}
+
+fn Changes.revised(
+  self,
+  product: Product,
+  first: Price,
+  edit mistakes: Map<Int, Text>,
+) -> Timeline {
+  Outcome { timeline, refused } = take @outcome(product, first)
+  for change in refused {
+    is_increase = change.adjustment is :percent(rise) and rise > 0
+    limit: Str = if is_increase { "a trillion or more" } else { "0.00" }
+    if not mistakes.has(change.line) {
+      mistakes[change.line] = "it takes the {@figure.title} of {product.code} to {limit}"
+    }
+  }
+
+  timeline
+}

@@ -1,8 +1,9 @@
-// Turns the wholesaler's five CSV files into a Wholesaler. Every name that a deal uses has to be
+// Turns the wholesaler's CSV files into a Wholesaler. Every name that a deal uses has to be
 // found in another file, since a misspelled one would silently cost a customer their discount.
 
 import time
 import unicode
+import ./changes { Adjustment, Change, Changes }
 import ./offers { Effect }
 import ./pricing { Combination }
 import ./sheets { BadRow, BadSheet, Layout, Row }
@@ -38,6 +39,12 @@ const discounts_layout = Layout {
 
 const combinations_layout = Layout { file: "combinations.csv", required: ["kinds"], optional: [] }
 
+const changes_layout = Layout {
+  file: "changes.csv",
+  required: ["from"],
+  optional: ["product", "category", "list_price", "list_percent", "cost", "cost_percent"],
+}
+
 const contract_kind = "contract"
 
 const max_id_size = 200
@@ -50,9 +57,13 @@ const every_product = "everything"
 const earliest_day = time.Date { year: 0, month: 1, day: 1 }.day_number()
 const latest_day = time.Date { year: 9999, month: 12, day: 31 }.day_number()
 
-// `contents` gives the text of the file with that name. Stops at the first file that has problems,
-// since they would cause false ones in those that refer to it.
-pub fn read<E>(contents: fn(Str) -> Text fails E) -> Wholesaler {
+// `contents` gives the text of the file with that name, and `contents_if_any` that of a file that
+// may be missing. Stops at the first file that has problems, since they would cause false ones in
+// those that refer to it.
+pub fn read<E>(
+  contents: fn(Str) -> Text fails E,
+  contents_if_any: fn(Str) -> Text? fails E,
+) -> Wholesaler {
   claim if succeeds { have_own_costs(result.products, result.costs) }
   claim if succeeds {
     have_own_files(result.customers) and have_short_ids(result.customers)
@@ -68,7 +79,7 @@ pub fn read<E>(contents: fn(Str) -> Text fails E) -> Wholesaler {
     }
   }
 
-  (products, costs) = read_catalog(contents(catalog_layout.file))
+  var (products, costs) = read_catalog(contents(catalog_layout.file))
   customers = read_customers(contents(customers_layout.file))
   combinations = read_combinations(contents(combinations_layout.file))
   names = Names.new(products, customers, combinations)
@@ -87,6 +98,10 @@ pub fn read<E>(contents: fn(Str) -> Text fails E) -> Wholesaler {
   })
 
   names.check_kinds_are_used(deals)
+  if contents_if_any(changes_layout.file) is some(text) {
+    read_changes(text, names, edit products, edit costs)
+  }
+
   Wholesaler { products, costs, customers, deals: Deals(deals), combinations }
 }
 
@@ -243,7 +258,68 @@ fn read_combinations(text: Str) -> List<Combination> {
   combinations
 }
 
-// What a deal may refer to.
+// Whether a row takes a figure out of range is only known once all of them are read. So the
+// mistakes are kept by line, to list both sorts in the file's order.
+fn read_changes(
+  text: Str,
+  names: Names,
+  edit products: List<Product>,
+  edit costs: Map<Text, Timeline>,
+) {
+  var list_changes = Changes(:list_price), cost_changes = Changes(:cost)
+  var mistakes = Map<Int, Text>(), other_problems = List<Text>()
+  changes_layout.each_row(text, row => {
+    add_changes(row, names, edit list_changes, edit cost_changes) catch bad {
+      mistakes[row.line] = bad.message
+    }
+  }) catch bad {
+    other_problems = bad.problems
+  }
+
+  for line, message in changes.apply(list_changes, cost_changes, edit products, edit costs) {
+    mistakes[line] = message
+  }
+
+  problems = mistakes.keys().sorted().map(line => changes_layout.problem(line, mistakes[line]))
+    + other_problems
+  if not problems.is_empty() { fail BadSheet { problems } }
+}
+
+fn add_changes(row: Row, names: Names, edit list_changes: Changes, edit cost_changes: Changes) {
+  scope = names.scope(row)
+  day = row.day("from") else fail BadRow { message: "from is blank" }
+  list_price = adjustment_of(row, "list_price", "list_percent")
+  cost = adjustment_of(row, "cost", "cost_percent")
+  if list_price is none and cost is none {
+    fail BadRow { message: "fill in list_price or list_percent or cost or cost_percent" }
+  }
+
+  if list_price is not none { check_is_first(list_changes, scope, day) }
+  if cost is not none { check_is_first(cost_changes, scope, day) }
+
+  line = row.line
+  if list_price is some(adjustment) { list_changes.add(scope, day, Change { line, adjustment }) }
+  if cost is some(adjustment) { cost_changes.add(scope, day, Change { line, adjustment }) }
+}
+
+fn adjustment_of(row: Row, amount_column: Str, percent_column: Str) -> Adjustment? {
+  column = try row.choice([amount_column, percent_column])
+  match column {
+    "list_price" => :amount(row.positive_amount(column))
+    "cost" => :amount(row.amount(column))
+    else => :percent(row.rise(column))
+  }
+}
+
+fn check_is_first(earlier: Changes, scope: Scope, day: Int) {
+  if earlier.get(scope, day) is some(change) {
+    fail BadRow {
+      message: "line {change.line} already changes this {earlier.figure.title} on that date",
+    }
+  }
+}
+
+// What a deal or a change may refer to.
 type Names { audiences: Set<Audience>, scopes: Set<Scope>, kinds: Set<Text> }
 
 fn Names.new(products: [Product], customers: [Customer], combinations: [Combination]) -> Names {

@@ -6,19 +6,24 @@ const contracts =
 
 const discounts = "id,kind,group,category,amount_off\n"
 
+const changes_header = "product,category,from,list_price,list_percent,cost,cost_percent\n"
+
 // Reads a small, valid set of files, with these rows added to one of them.
 fn read_with(changed: Str, rows: Str) -> Wholesaler {
-  read(file => {
-    text: Text = match file {
-      "catalog.csv" => catalog + "BEANS,Beans,12,14.00,20.00,cans\n"
-      "customers.csv" => customers + "ann,Ann's,cafes; north ;\n"
-      "contracts.csv" => contracts
-      "discounts.csv" => discounts + "P1,promotion,everyone,everything,0.50\n"
-      else => "kinds\ncontract + promotion\n"
-    }
+  read(
+    file => {
+      text: Text = match file {
+        "catalog.csv" => catalog + "BEANS,Beans,12,14.00,20.00,cans\n"
+        "customers.csv" => customers + "ann,Ann's,cafes; north ;\n"
+        "contracts.csv" => contracts
+        "discounts.csv" => discounts + "P1,promotion,everyone,everything,0.50\n"
+        else => "kinds\ncontract + promotion\n"
+      }
 
-    if file == changed { text + rows } else { text }
-  })
+      if file == changed { text + rows } else { text }
+    },
+    file => if file == changed { changes_header + rows } else { none },
+  )
 }
 
 // The problem with one added row, without the file's name and the line.
@@ -144,4 +149,69 @@ test "a group or a category can't be spelled two ways, since a deal would only r
 
   expect refusal("customers.csv", "bo,Bo,cafes;cafes;caf\u{e9}s;Cans") == "accepted"
   expect refusal("catalog.csv", "PEAS,Peas,6,1,2,cans\nTEA,Tea,6,1,2,Cafes") == "accepted"
+}
+
+test "a change is read as it's written" {
+  found = read_with("changes.csv", "BEANS,,1970-01-03,30,,,-50%\n,everything,1970-01-02,,+2.5,10,")
+  expect [0, 1, 2].map(day => found.products[0].list_price.look_up(day)) == [20.00, 20.50, 30.00]
+  expect [0, 1, 2].map(day => found.costs["BEANS"].look_up(day)) == [14.00, 10.00, 5.00]
+}
+
+test "a change has to say what it's for, and from when" {
+  expect refusal("changes.csv", ",,2027-03-01,21,,,") == "fill in product or category"
+  expect refusal("changes.csv", "BEANS,cans,2027-03-01,21,,,")
+    == "fill in product or category, but not both"
+  expect refusal("changes.csv", "OLI,,2027-03-01,,,44.50,") == `product "OLI" isn't in catalog.csv`
+  expect refusal("changes.csv", ",Cans,2027-03-01,21,,,") == `category "Cans" isn't in catalog.csv`
+  expect refusal("changes.csv", "BEANS,,,21,,,") == "from is blank"
+  expect refusal("changes.csv", "BEANS,,2027-02-29,21,,,")
+    == `from "2027-02-29" isn't a date such as 2027-01-31`
+}
+
+test "a change has an amount or a percentage for one figure or both" {
+  for (cells, expected) in [
+    (",,,", "fill in list_price or list_percent or cost or cost_percent"),
+    ("21,5,,", "fill in list_price or list_percent, but not both"),
+    (",,44.50,5", "fill in cost or cost_percent, but not both"),
+    ("0,,,", `list_price "0" has to be more than 0.00`),
+    (",,1000000000000,", `cost "1000000000000" has to be from 0.00 to 999999999999.99`),
+    (",,,-100", `cost_percent "-100" has to be above -100`),
+    (",1.125,,", `list_percent "1.125" isn't a percentage with at most two decimals, such as 12.5`),
+    (",-99.98,,", "it takes the list price of BEANS to 0.00"),
+    (",5000000000000,,", "it takes the list price of BEANS to a trillion or more"),
+    (",,,90000000000000000", "it takes the cost of BEANS to a trillion or more"),
+    (",-99.97,,-99.99", "accepted"),
+    (",250,0,", "accepted"),
+  ] {
+    expect refusal("changes.csv", "BEANS,,2027-03-01,{cells}") == expected
+  }
+}
+
+test "a figure can't be changed twice for the same date and product or category" {
+  scope = each("BEANS,", ",cans", ",everything")
+  first = "{scope},2027-03-01,21,,,\n{scope},2027-03-01,,,15,\n{scope},2027-03-02,22,,16,"
+  expect refusal("changes.csv", first) == "accepted"
+  expect refusal("changes.csv", "{first}\n{scope},2027-03-01,,5,,")
+    == "line 2 already changes this list price on that date"
+  expect refusal("changes.csv", "{first}\n{scope},2027-03-01,,,15,")
+    == "line 3 already changes this cost on that date"
+}
+
+test "every bad change is listed once, in the file's order, up to a row that isn't CSV" {
+  rows = [
+    "BEANS,,2027-09-01,,-99.99,,90000000000000000",
+    "BEANS,,2027-08-01,,,,",
+    ",cans,2027-07-01,,-99.99,,",
+    ",cans,2027-07-02,,5,,",
+    "BEANS",
+  ]
+
+  expect read_with("changes.csv", rows.join("\n")) fails BadSheet {
+    problems: [
+      "changes.csv: line 2: it takes the list price of BEANS to 0.00",
+      "changes.csv: line 3: fill in list_price or list_percent or cost or cost_percent",
+      "changes.csv: line 4: it takes the list price of BEANS to 0.00",
+      "changes.csv: line 6: a row has a different number of cells than the header",
+    ],
+  }
 }

@@ -20,7 +20,8 @@ import ./ties
 import ./wholesaler { Account, Customer, Wholesaler }
 
 // Writes each customer's price book, and a copy with margins and reasons for their representative.
-// FOLDER has catalog.csv, customers.csv, contracts.csv, discounts.csv and combinations.csv.
+// FOLDER has catalog.csv, customers.csv, contracts.csv, discounts.csv and combinations.csv, and
+// may have changes.csv.
 data Options {
   folder: cli.File,
   from: time.Date,        // the books' first day, such as 2027-01-01
@@ -69,12 +70,19 @@ claim before warn_of_labels(seller) {
 }
 
 fn load(folder: Path) -> Wholesaler {
-  input.read(file => io.read_text("{folder}/{file}")) catch e {
+  input.read(
+    file => io.read_text("{folder}/{file}"),
+    file => read_if_any("{folder}/{file}"),
+  ) catch e {
     fail match e {
       BadSheet(bad) => Failure.bad_input(bad.problems.join("\n"))
       io.Error(cause) => Failure.cannot_read(cause.unquoted())
     }
   }
+}
+
+fn read_if_any(path: Path) -> Text? {
+  io.read_text(path) catch io.Error { reason: :missing, .. } { return none }
 }
 
 // With no ids, everyone is chosen.

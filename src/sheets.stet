@@ -3,7 +3,7 @@
 import csv
 import time
 import unicode
-import ./money { Hundredths, Money, Percent, Price }
+import ./money { Hundredths, Money, Percent, Price, Rise }
 import ./wholesaler { Count }
 
 // Each problem is a line for the user, which starts with the file's name.
@@ -14,7 +14,7 @@ pub data BadRow { message: Text }
 pub data Layout { file: Str, required: [Text], optional: [Text] }
 
 // Only has the cells that aren't blank.
-pub type Row { cells: Map<Text, Text> }
+pub type Row { pub readonly line: Int, cells: Map<Text, Text> }
 
 // Any file may have this column, which is never read.
 const note_column = "note"
@@ -27,9 +27,9 @@ pub fn Layout.each_row(self, text: Str, handle: fn(Row) fails BadRow) {
     reader.rename_columns(name => unicode.trim(name).lower_ascii())
     @check_columns(reader.names)
     while reader.next() {
-      row = Row.new(reader.names, reader.row)
+      row = Row.new(reader.line, reader.names, reader.row)
       if row.cells.is_empty() { continue }
-      handle(row) catch bad { problems.push("{@file}: line {reader.line}: {bad.message}") }
+      handle(row) catch bad { problems.push(@problem(row.line, bad.message)) }
     }
   } catch csv.ParseError(e) {
     problems.push("{@file}: line {e.line}: {e.kind.message()}")
@@ -37,6 +37,8 @@ pub fn Layout.each_row(self, text: Str, handle: fn(Row) fails BadRow) {
 
   if not problems.is_empty() { fail BadSheet { problems } }
 }
+
+pub fn Layout.problem(self, line: Int, message: Str) -> Text { "{@file}: line {line}: {message}" }
 
 // An unknown column is refused, since a misspelled minimum or date would otherwise widen a deal.
 fn Layout.check_columns(self, names: [Text]) {
@@ -55,14 +57,14 @@ fn Layout.check_columns(self, names: [Text]) {
   if not problems.is_empty() { fail BadSheet { problems } }
 }
 
-fn Row.new(names: [Text], values: [Text]) -> Row {
+fn Row.new(line: Int, names: [Text], values: [Text]) -> Row {
   var cells = Map<Text, Text>()
   for at, name in names {
     value = unicode.trim(values[at])
     if name != note_column and not value.is_empty() { cells[name] = value }
   }
 
-  Row { cells }
+  Row { line, cells }
 }
 
 pub fn Row.get(self, column: Str) -> Str? { try @cells.get(column) }
@@ -106,10 +108,17 @@ pub fn Row.positive_amount(self, column: Str) -> Price {
   amount
 }
 
-pub fn Row.percent(self, column: Str) -> Percent {
-  number = Hundredths.read(@text(column).trim_suffix("%"))
+fn Row.hundredths(self, column: Str) -> Hundredths {
+  Hundredths.read(@text(column).trim_suffix("%"))
     else fail @refusal(column, "isn't a percentage with at most two decimals, such as 12.5")
-  Percent.of(number) else fail @refusal(column, "has to be above 0 and below 100")
+}
+
+pub fn Row.percent(self, column: Str) -> Percent {
+  Percent.of(@hundredths(column)) else fail @refusal(column, "has to be above 0 and below 100")
+}
+
+pub fn Row.rise(self, column: Str) -> Rise {
+  Rise.of(@hundredths(column)) else fail @refusal(column, "has to be above -100")
 }
 
 pub fn Row.day(self, column: Str) -> time.DayNumber? {

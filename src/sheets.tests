@@ -11,7 +11,7 @@ fn problems_in(text: Str) -> List<Text> {
   []
 }
 
-fn cell(value: Str) -> Row { Row.new(["x"], [value]) }
+fn cell(value: Str) -> Row { Row.new(2, ["x"], [value]) }
 
 test "a spreadsheet's byte-order mark, capitals, spaces, notes and empty rows are accepted" {
   expect names_in("\u{feff}Note, Name \r\nhi, Ann \r\n,\r\na heading,\r\n,\"Bo, Jr\"\r\n")
@@ -62,7 +62,7 @@ test "percentages, counts and dates" {
 }
 
 test "a choice of columns" {
-  row = Row.new(["a", "b", "c"], ["1", "", "3"])
+  row = Row.new(2, ["a", "b", "c"], ["1", "", "3"])
   expect row.required_choice(["b", "c"]) == "c"
   expect row.required_choice(["b", "d"]) fails BadRow { message: "fill in b or d" }
   expect row.choice(["a", "b", "c"]) fails BadRow { message: "fill in a or c, but not both" }
