@@ -78,7 +78,8 @@
 - Spaces of any kind around a cell or a name in a list, capitals in a column's name and rows with only
   a note are ignored. But a space outside a cell's quotes isn't CSV, and is refused.
 - A run lists the bad rows of the first file that has any, and stops there. changes.csv is read last.
-- A changes.csv that's there but can't be read stops the run, as any other file does.
+- A changes.csv that's there but can't be read, such as a broken link, stops the run as any other
+  file does.
 - A data file can't be a link that leads out of its folder.
 - The folder that holds `--out` has to exist, and `--out` can't be `.` or a link.
 - A run that's interrupted leaves its unfinished books in `.partial-tree-of-NAME`, beside `--out`.

@@ -2,6 +2,7 @@
 
 import cli
 import error
+import file_details
 import file_trees
 import io
 import markup
@@ -81,8 +82,10 @@ fn load(folder: Path) -> Wholesaler {
   }
 }
 
+// A broken link isn't taken for no file, since the books would silently have the old prices.
 fn read_if_any(path: Path) -> Text? {
-  io.read_text(path) catch io.Error { reason: :missing, .. } { return none }
+  if file_details.metadata(path, follow: false) is none { return none }
+  io.read_text(path)
 }
 
 // With no ids, everyone is chosen.
