@@ -5,6 +5,7 @@ Every day and quantity is compared with a slow model of the rules in README.md, 
 allowed choice of deals. Days and amounts are few, so that deals often overlap, touch and tie.
 """
 import csv
+import filecmp
 import itertools
 import math
 import os
@@ -19,6 +20,8 @@ QUANTITIES = [*range(1, 10), 10**6]  # No minimum is above 8 cases.
 KINDS = ["contract", "quantity", "promotion", "rebate"]
 DEAL_COLUMNS = ("customer group product category price percent_off amount_off "
                 "min_cases min_units from to").split()
+FIGURES = {"list_price": "list_percent", "cost": "cost_percent"}
+CHANGE_COLUMNS = ["product", "category", "from", *FIGURES, *FIGURES.values()]
 # Slips, and words that a deal may use in another sense.
 OTHER_NAMES = ["cafse", "cafes, north", "cafes", "cans", "everyone", "ann", "A"]
 BOOK_HEADINGS = ("Product", "Dates", "Cases", "Price per case")
@@ -50,6 +53,28 @@ def split_by_date(rng, deal):
     return [deal]
 
 
+def make_changes(rng, categories):
+    """Returns None for no file. Rows often share a date, but not a figure and a scope as well."""
+    if rng.random() < 0.25:
+        return None
+    scopes = [("product", code) for code in "ABC"] + [("category", name) for name in categories]
+    dates = [DAYS[0] + timedelta(n) for n in rng.sample(range(-2, 10), 4)]
+    changes = []
+    for scope, day in rng.sample(list(itertools.product(scopes, dates)), rng.randint(0, 12)):
+        cells = []
+        for figure, amounts in [("list_price", ["10.00", "10.10", "9.00", "12.00"]),
+                                ("cost", ["8.00", "9.00", "9.50", "0.00"])]:
+            percents = ["5", "-5", "0", "12.5", "0.01"]
+            if rng.random() < 0.03:
+                percents = ["-99.99", "20000000000000"]  # These may take a figure out of range.
+            cells.append(rng.choice([(figure, rng.choice(amounts)),
+                                     (FIGURES[figure], rng.choice(percents))]))
+        rows = rng.choice([[cells[:1]], [cells[1:]], [cells], [cells[:1], cells[1:]]])
+        changes += [dict([scope, ("from", day), *row]) for row in rows]
+    rng.shuffle(changes)
+    return changes
+
+
 def make_wholesaler(rng):
     products = [{"product": code, "name": code, "category": category, "case_size": size,
                  "cost": rng.choice(["6.00", "8.00", "9.00"]),
@@ -67,10 +92,11 @@ def make_wholesaler(rng):
         more = rng.choices([*OTHER_NAMES, "everything", ""], k=rng.randint(0, 4))
         customer["groups"] = ";".join([customer["groups"], *more])
     products[-1]["category"] = rng.choice(["", "", *OTHER_NAMES])
-    return products, customers, deals, combinations
+    changes = make_changes(rng, sorted({"everything", *(p["category"] for p in products)} - {""}))
+    return products, customers, deals, combinations, changes
 
 
-def save(folder, products, customers, deals, combinations):
+def save(folder, products, customers, deals, combinations, changes):
     os.mkdir(folder)
     for name, columns, rows in [
         ("catalog", products[0], products),
@@ -78,11 +104,40 @@ def save(folder, products, customers, deals, combinations):
         ("contracts", ["id", *DEAL_COLUMNS], [d for d in deals if d["kind"] == "contract"]),
         ("discounts", ["id", "kind", *DEAL_COLUMNS], [d for d in deals if d["kind"] != "contract"]),
         ("combinations", ["kinds"], [{"kinds": " + ".join(row)} for row in combinations]),
+        ("changes", CHANGE_COLUMNS, changes),
     ]:
+        if rows is None:
+            continue
         with open(f"{folder}/{name}.csv", "w", newline="") as file:
             writer = csv.DictWriter(file, list(columns), extrasaction="ignore")
             writer.writeheader()
             writer.writerows(rows)
+
+
+def catalogs(product, changes):
+    """Maps each day to the product with that day's figures. Also returns the bad rows' lines."""
+    today = {**product, **{figure: Fraction(product[figure]) for figure in FIGURES}}
+    by_day, bad_lines = {}, set()
+    for day in [DAYS[0] + timedelta(n) for n in range(-2, 10)]:
+        for figure, percent in FIGURES.items():
+            rows = [(line, row) for column, name in [("product", product["product"]),
+                                                     ("category", product["category"]),
+                                                     ("category", "everything")]
+                    for line, row in enumerate(changes or [], 2)
+                    if row["from"] == day and row.get(column) == name
+                    and (figure in row or percent in row)]
+            for line, row in rows[:1]:
+                if figure in row:
+                    value = Fraction(row[figure])
+                else:
+                    cents = today[figure] * (100 + Fraction(row[percent]))
+                    value = Fraction(math.ceil(cents - Fraction(1, 2)), 100)
+                if value >= 10**12 or (value == 0 and figure == "list_price"):
+                    bad_lines.add(line)
+                else:
+                    today = {**today, figure: value}
+        by_day[day] = today
+    return by_day, bad_lines
 
 
 def applies(deal, customer, product, day, cases):
@@ -140,7 +195,7 @@ def lay_out(section, width):
         free = [column for column in columns if len(column) == at]
         assert len(cells) == len(free), f"cells are under the wrong headings: {row}"
         for column, (span, text) in zip(free, cells):
-            column += [re.sub("</?(b|strong)>", "", text)] * int(span or 1)
+            column += [re.sub(r"</?(b|strong)>|(?<=\d),(?=\d)", "", text)] * int(span or 1)
     assert all(len(column) == at + 1 for column in columns), "a cell runs past its product"
     return list(zip(*columns))
 
@@ -169,12 +224,27 @@ def check_ladder(ladder, allowed):
                 assert Fraction(price) == min(allowed[cell].values()), (cell, price, allowed[cell])
 
 
-def check_details(product, days, step, allowed):
+def check_margins(product_on, days, price, *cells):
+    stretches = [(list(same), cost) for cost, same in
+                 itertools.groupby(days, lambda day: product_on[day]["cost"])]
+    if len(stretches) == 1:
+        lines = [cells]
+    else:
+        assert all(re.fullmatch("(<div>.*?</div>)+", cell) for cell in cells)
+        lines = zip(*(re.findall("<div>(.*?)</div>", cell) for cell in cells), strict=True)
+    for (own_days, own_cost), (cost, margin, percent) in zip(stretches, lines, strict=True):
+        if len(stretches) > 1:
+            label, cost = re.fullmatch("<i>(.*):</i> (.*)", cost).groups()
+            assert read_days(label) == own_days
+        exact = Fraction(price) - own_cost
+        assert re.fullmatch(r"\d+\.\d\d", cost) and Fraction(cost) == own_cost
+        assert Fraction(margin.split()[0]) == exact and margin.endswith("below cost") == (exact < 0)
+        assert abs(Fraction(percent.rstrip("%")) - 100 * exact / Fraction(price)) <= Fraction(1, 20)
+
+
+def check_details(product_on, days, step, allowed):
     text, price, cost, margin, percent, reasons = step
-    exact = Fraction(price) - Fraction(product["cost"])
-    assert cost == product["cost"]
-    assert Fraction(margin.split()[0]) == exact and margin.endswith("below cost") == (exact < 0)
-    assert abs(Fraction(percent.rstrip("%")) - 100 * exact / Fraction(price)) <= Fraction(1, 20)
+    check_margins(product_on, days, price, cost, margin, percent)
 
     explained, parts = [], {}
     for label, working in re.findall(r"<div>(?:<i>(.*?):</i> )?(.*?)</div>", reasons):
@@ -218,14 +288,31 @@ def write_books(folder, out, days, *options):
                            f"--out={out}", *options], capture_output=True, text=True)
 
 
+def check_costs_are_hidden(seed, products, customers, deals, combinations, changes):
+    rows = [{column: cell for column, cell in row.items() if not column.startswith("cost")}
+            for row in changes or [] if "list_price" in row or "list_percent" in row]
+    save(f"costless{seed}", products, customers, deals, combinations, rows or None)
+    assert write_books(f"costless{seed}", f"same{seed}", DAYS).returncode == 0
+    for page in [f"customers/{customer['customer']}.html" for customer in customers]:
+        assert filecmp.cmp(f"out{seed}/{page}", f"same{seed}/{page}", shallow=False)
+
+
 def check(seed):
-    products, customers, deals, combinations = wholesaler = make_wholesaler(random.Random(seed))
+    wholesaler = make_wholesaler(random.Random(seed))
+    products, customers, deals, combinations, changes = wholesaler
     save(f"in{seed}", *wholesaler)
     run = write_books(f"in{seed}", f"out{seed}", DAYS)
-    model = {(customer["customer"], product["product"]):
-             {cell: choices(deals, combinations, customer, product, *cell)
-              for cell in itertools.product(DAYS, QUANTITIES)}
-             for customer in customers for product in products}
+    dated = {product["product"]: catalogs(product, changes) for product in products}
+    if bad_lines := sorted({line for _, lines in dated.values() for line in lines}):
+        assert run.returncode == 1 and not os.path.exists(f"out{seed}"), run
+        assert [line.partition(" it takes the ")[0] for line in run.stderr.splitlines()] == [
+            f"changes.csv: line {line}:" for line in bad_lines], (run, bad_lines)
+        return "bad changes"
+
+    model = {(customer["customer"], code):
+             {(day, cases): choices(deals, combinations, customer, product_on[day], day, cases)
+              for day, cases in itertools.product(DAYS, QUANTITIES)}
+             for customer in customers for code, (product_on, _) in dated.items()}
     if any(0 in prices.values() for allowed in model.values() for prices in allowed.values()):
         assert run.returncode == 1 and "would pay nothing" in run.stderr, run
         assert not os.path.exists(f"out{seed}") and "warning" not in run.stderr
@@ -245,18 +332,20 @@ def check(seed):
             assert book[code] == [(days, [step[:2] for step in steps]) for days, steps in copy[code]]
             for days, steps in copy[code]:
                 for step in steps:
-                    check_details(product, days, step, model[id, code])
+                    check_details(dated[code][0], days, step, model[id, code])
         losses = sum("below cost" in str(ladder) for ladder in copy.values())
         assert re.findall(rf"{id} can buy (\d+)", run.stderr) == ([str(losses)] if losses else [])
+    check_costs_are_hidden(seed, *wholesaler)
     return "written"
 
 
 outcomes = []
-for seed in range(100):
+for seed in range(150):
     try:
         outcomes.append(check(seed))
     except Exception:
         print(f"seed {seed} failed")
         raise
-assert set(outcomes) == {"written", "refused"}
-print(f"{outcomes.count('written')} sets of books and {outcomes.count('refused')} refusals agree")
+assert set(outcomes) == {"written", "refused", "bad changes"}
+print(f"{outcomes.count('written')} sets of books, {outcomes.count('refused')} refusals and "
+      f"{outcomes.count('bad changes')} files of bad changes agree")
