@@ -266,6 +266,17 @@ fn read_changes(
   edit products: List<Product>,
   edit costs: Map<Text, Timeline>,
 ) {
+  proved require products.all_distinct(product => product.code)
+
+  // The file is only accepted if its changes were applied, and none of them was out of range.
+  claim if succeeds {
+    any changes.apply returned refused { refused.is_empty() }
+  }
+
+  claim before changes.apply(for_list, for_cost, _, _) {
+    for_list.figure is :list_price and for_cost.figure is :cost
+  }
+
   var list_changes = Changes(:list_price), cost_changes = Changes(:cost)
   var mistakes = Map<Int, Text>(), other_problems = List<Text>()
   changes_layout.each_row(text, row => {
@@ -276,10 +287,14 @@ fn read_changes(
     other_problems = bad.problems
   }
 
-  for line, message in changes.apply(list_changes, cost_changes, edit products, edit costs) {
+  out_of_range = changes.apply(list_changes, cost_changes, edit products, edit costs)
+  for line, message in out_of_range {
+    invariant every done, _ in out_of_range { _rest.has(done) or mistakes.has(done) }
+
     mistakes[line] = message
   }
 
+  prove out_of_range.keys().first() is not some(line) or mistakes.has(line)
   problems = mistakes.keys().sorted().map(line => changes_layout.problem(line, mistakes[line]))
     + other_problems
   if not problems.is_empty() { fail BadSheet { problems } }

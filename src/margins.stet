@@ -61,9 +61,19 @@ pub spec fn has_step_below(ladder: [Period], cost: Timeline) -> Bool {
 fn loses_money(ladder: [Period], cost: Timeline) -> Bool {
   claim result == has_step_below(ladder, cost)
 
-  ladder.any(period => {
-    cost.during(period.span).any(run => period.value.any(step => step.value < run.value))
-  })
+  ladder.any(period => period.value.any(step => is_ever_below(step.value, cost, period.span)))
+}
+
+fn is_ever_below(price: Price, cost: Timeline, days: Span) -> Bool {
+  claim result == any day: Int { days.has(day) and price < cost.on(day) }
+
+  runs = cost.during(days)
+  proof spans.covers_just(runs, days.first, days.last)
+  prove every run in runs {
+    days.has(run.span.first) and run.value == cost.on(run.span.first)
+  }
+
+  runs.any(run => price < run.value)
 }
 
 pub fn count_products_below_cost(book: Book, costs: Map<Text, Timeline>) -> Int {
@@ -88,6 +98,17 @@ pub proof fn counts_real_losses(ladder: List<Period>, terms: Terms, days: Span, 
   }
 
   spans.covers_just(ladder, days.first, days.last)
+  prove every period in ladder {
+    every step in period.value {
+      every day: Int {
+        if period.span.has(day) {
+          days.has(day) and step.span.first >= 1 and terms.gives(day, step.span.first, step.value)
+        }
+      }
+    }
+  } by {
+    spans.covers_just(period.value, 1, ladders.no_limit)
+  }
 }
 
 pub proof fn counts_every_loss(

@@ -125,3 +125,28 @@ proof fn same_offers_same_reasons(terms: Terms, day: Int, other_day: Int, reason
   require every offer in terms.offers { offer.days.has(day) == offer.days.has(other_day) }
   claim are_true(reasons, terms, other_day)
 }
+
+// A day's prices and reasons are those of terms that always have that day's list price.
+pub proof fn only_that_days_list_price_counts(terms: Terms, fixed: Terms, day: Int, cases: Int) {
+  require fixed.offers == terms.offers, fixed.combinations == terms.combinations
+  require fixed.list_price.revisions.value.is_empty(),
+    fixed.list_price.first == terms.list_price.on(day)
+  claim every price: Price {
+    terms.gives(day, cases, price) == fixed.gives(day, cases, price)
+  }
+
+  claim every cited: List<Citation> {
+    explains(cited, terms, day, cases) == explains(cited, fixed, day, cases)
+  }
+
+  prove fixed.list_price.on(day) == terms.list_price.on(day)
+  prove every price: Price {
+    terms.gives(day, cases, price) == fixed.gives(day, cases, price)
+  }
+
+  prove every used: List<Offer> {
+    is_first_choice(used, terms, day, cases) == is_first_choice(used, fixed, day, cases)
+  } by {
+    ties.same_order(terms, fixed)
+  }
+}

@@ -68,6 +68,29 @@ pub fn Timeline.during(self, days: Span) -> List<Run<Price>> {
   }
 
   var runs = List<Run<Price>>()
-  for piece in days.split(@cuts_in(days)) { add_run(edit runs, piece, @look_up(piece.first)) }
+  pieces = days.split(@cuts_in(days))
+  for at, piece in pieces {
+    invariant tile(runs, days.first, if at == 0 { days.first - 1 } else { pieces[at - 1].last })
+    invariant are_merged(runs)
+    invariant every run in runs {
+      every day: Int {
+        if run.span.has(day) { run.value == @on(day) }
+      }
+    }
+
+    proof is_steady(self, piece)
+    add_run(edit runs, piece, @look_up(piece.first))
+  }
+
   runs
+}
+
+pub proof fn is_steady(timeline: Timeline, days: Span) {
+  require every revision in timeline.revisions.value {
+    not (days.first < revision.day <= days.last)
+  }
+
+  claim every day: Int {
+    if days.has(day) { timeline.on(day) == timeline.on(days.first) }
+  }
 }
