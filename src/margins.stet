@@ -106,8 +106,6 @@ pub proof fn counts_real_losses(ladder: List<Period>, terms: Terms, days: Span, 
         }
       }
     }
-  } by {
-    spans.covers_just(period.value, 1, ladders.no_limit)
   }
 }
 

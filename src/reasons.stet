@@ -138,15 +138,4 @@ pub proof fn only_that_days_list_price_counts(terms: Terms, fixed: Terms, day: I
   claim every cited: List<Citation> {
     explains(cited, terms, day, cases) == explains(cited, fixed, day, cases)
   }
-
-  prove fixed.list_price.on(day) == terms.list_price.on(day)
-  prove every price: Price {
-    terms.gives(day, cases, price) == fixed.gives(day, cases, price)
-  }
-
-  prove every used: List<Offer> {
-    is_first_choice(used, terms, day, cases) == is_first_choice(used, fixed, day, cases)
-  } by {
-    ties.same_order(terms, fixed)
-  }
 }

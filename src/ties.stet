@@ -207,23 +207,6 @@ proof fn goes_one_way(a: [Offer], b: [Offer], kinds: [Text], terms: Terms) {
   claim not (goes_before_within(a, b, kinds, terms) and goes_before_within(b, a, kinds, terms))
 }
 
-// The order doesn't depend on the list price.
-pub proof fn same_order(terms: Terms, other: Terms) {
-  require terms.offers == other.offers, terms.combinations == other.combinations
-  claim every a: List<Offer> {
-    every b: List<Offer> { goes_before(a, b, terms) == goes_before(a, b, other) }
-  } by {
-    if first_row(a, terms) is some(row) {
-      same_order_within(a, b, terms.combinations[row].kinds, terms, other)
-    }
-  }
-}
-
-proof fn same_order_within(a: [Offer], b: [Offer], kinds: [Text], terms: Terms, other: Terms) {
-  require terms.offers == other.offers
-  claim goes_before_within(a, b, kinds, terms) == goes_before_within(a, b, kinds, other)
-}
-
 // A reason never names an offer that makes no difference: without it, the price would be higher.
 pub proof fn every_offer_counts(used: List<Offer>, terms: Terms, day: Int, cases: Int, at: Int) {
   require is_first_choice(used, terms, day, cases), 0 <= at < used.size

@@ -71,12 +71,6 @@ pub fn Timeline.during(self, days: Span) -> List<Run<Price>> {
   pieces = days.split(@cuts_in(days))
   for at, piece in pieces {
     invariant tile(runs, days.first, if at == 0 { days.first - 1 } else { pieces[at - 1].last })
-    invariant are_merged(runs)
-    invariant every run in runs {
-      every day: Int {
-        if run.span.has(day) { run.value == @on(day) }
-      }
-    }
 
     proof is_steady(self, piece)
     add_run(edit runs, piece, @look_up(piece.first))
