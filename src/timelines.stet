@@ -67,6 +67,9 @@ pub fn Timeline.during(self, days: Span) -> List<Run<Price>> {
     }
   }
 
+  // Most figures never change, and every row of every book asks for one.
+  if @revisions.value.is_empty() { return [Run { span: days, value: @first }] }
+
   var runs = List<Run<Price>>()
   pieces = days.split(@cuts_in(days))
   for at, piece in pieces {
