@@ -34,8 +34,9 @@ A slip that turns one name into another that has a deal isn't caught.
 
 ## The files
 The folder has five CSV files in UTF-8, as [example/](example) does. All five have to be there, even
-if one is only a header. Any of them may have a `note` column, but other unknown columns are refused.
-Every amount is for one case.
+if one is only a header. A sixth, changes.csv, is optional, so under any other name it goes unread.
+Any of them may have a `note` column, but other unknown columns are refused. Every amount is for one
+case.
 
 | File | Columns |
 |-|-|
@@ -44,6 +45,7 @@ Every amount is for one case.
 | contracts.csv | `id`, and a deal's columns. Its deals have the kind `contract` |
 | discounts.csv | `id`, `kind`, and a deal's columns. A kind is any name, such as `promotion` |
 | combinations.csv | `kinds`, such as `contract + promotion` |
+| changes.csv | `from`, `product` or `category`, and any of `list_price`, `list_percent`, `cost` and `cost_percent` |
 
 | A deal's | Columns, of which unused ones can be left out |
 |-|-|
@@ -54,39 +56,74 @@ Every amount is for one case.
 | dates, if any | `from` and `to`, such as 2027-02-14. Both days count |
 
 ## The rules
-A customer pays the lowest price that can be reached from the list price by any one deal, or by
-deals that a row of combinations.csv allows together. A row allows at most one deal of each of its
+A customer pays the lowest price that can be reached from the day's list price by any one deal, or
+by deals that a row of combinations.csv allows together. A row allows at most one deal of each of its
 kinds, and any of them may be left out. They apply in the row's order, each to the price that the one
 before it left, and a percentage is rounded to the cent each time. A kind that combines with nothing
 needs a row to itself. [NOTES.md](NOTES.md) has the finer points.
 
+## List prices and costs that change
+The catalog gives the figures before any change. A row of changes.csv changes the list price, the cost
+or both from its date, each by a new amount or a percentage. Its category may be `everything`.
+
+    product,category,from,list_price,list_percent,cost,cost_percent
+    ,cans,2027-02-15,,5,,6
+    OIL,,2027-03-01,58.00,,44.50,
+
+A percentage applies to the figure of the day before: 5 raises it, -5 lowers it and 0 holds it. The
+result is rounded to the cent each time, with half a cent going down. Changes take effect in date
+order, whatever the order of the rows, and those before `--from` count too. If several rows change a
+product's list price on one date, just its own counts, else its category's, else the one on
+`everything`. Its cost is settled the same way, separately.
+
+A book only gets a new period where a price really changes. So beans at a contract's 18.00 keep one
+row through that increase, and the representative's copy gives it a line for each cost:
+
+| Cost | Margin | Of price |
+|-:|-:|-:|
+| 1 Jan 2027 – 14 Feb 2027: 14.00 | 4.00 | 22.2% |
+| 15 Feb 2027 – 31 Mar 2027: 14.84 | 3.16 | 17.6% |
+
+Its reason is given twice too, from "List 20.00" and from "List 21.00".
+
 ## What's proved
 These hold for the data once it's been read. They're about runs that finish, and don't rule out a
 crash.
+
+**Changes**
+- A product's list price and cost start as the catalog's. On each day, each is what the one change
+  that counts makes of the day before's, rounded as above, or else stays as it was.
+- The changes are only accepted if none that counts takes a list price to 0.00, or either figure to a
+  trillion or more, on any date. A change is only found to be out of range if it counts and does so.
+- A day's prices and reasons are those that they'd be if that day's list price never changed. Its
+  margins are from that day's cost.
+- The changes of cost have no part in a product's list price or anything else that a customer's page
+  is made from. That a row's cells are taken for the right figure is only tested.
 
 **Prices**
 - A step's price is the lowest that the rules allow, on each of its days and for each of its
   quantities. Just the deals for that customer and product count, and none of them is left out.
 - Each day of the book and each quantity has exactly one price.
 - Neighboring steps have different prices, and neighboring periods differ in some price.
-- No price is above the list price or a contract's price that's in force, and ordering more never
-  raises it.
+- No price is above that day's list price or a contract's price that's in force, and ordering more
+  never raises it.
 - A book is only refused if the rules give 0.00 for some product and quantity, on one of its days.
 
 **Reasons and margins**
-- Each day and quantity of a step has one reason. Its deals may be used together and lead to the
-  price, and the price would be higher without any one of them.
+- Each day and quantity of a step has one reason. Its deals may be used together and lead from that
+  day's list price to the price, which would be higher without any one of them.
 - Of the choices that give the same price, the reason is the first in NOTES.md's order. That the
   deals are read in order, with contracts first, is only tested.
-- Neighboring quantities have different reasons, and neighboring dates differ in some reason.
-- A margin is the row's price less that product's cost, and its percentage is of the price, to the
-  nearest tenth.
-- A customer gets a warning just if some product's price is below its cost, for some day of the book
-  and some quantity. Its count is the number of those products.
+- Neighboring quantities have different reasons, and neighboring dates differ in their list price or
+  in some reason.
+- Each day of a row has one margin, which is the row's price less the product's cost on that day. Its
+  percentage is of the price, to the nearest tenth. Neighboring stretches of days have different costs.
+- A customer gets a warning just if some product's price is below its cost of the same day, for some
+  day of the book and some quantity. Its count is the number of those products.
 
 **Pages and files**
 - Both copies have one row for each step of each product, in order. The representative's row is the
-  customer's, byte for byte, followed by the cells for that step's cost, margin and reasons.
+  customer's, byte for byte, followed by the cells for that step's costs, margins and reasons.
 - A customer's finished page is the same whatever the costs, the other customers and the deals that
   aren't meant for them. That page is the only one that's handed over to be saved under their name.
 - A run that succeeds adds both copies for each customer that was asked for, for the dates that were
@@ -110,16 +147,20 @@ That no price is 0.00 is checked on every run, which otherwise writes no book fo
 
 ## What's only tested
 - Reading the files: that each row is kept, that each cell becomes the right value, and that good
-  files are accepted.
+  files are accepted. That includes finding changes.csv, and listing its bad rows by line.
 - The text of the headings, the cells and the messages. That includes how a price or a date is
   written, which rows a product's name and dates stand beside, the "below cost" mark, and turning the
-  reasons that were found into lines, with the price after each deal.
+  margins and reasons that were found into lines, with the price after each deal.
 - The order of the warnings of names, and their text, with its first id or code and its count.
 - That the bytes of a page reach its file, and that a crash or a failing disk leaves all of the books
   or none.
 
 test/model.py compares the written pages with a slow model of the rules, for each day and quantity:
 the prices, the margins, which reasons are given and how they're merged, and each cell's heading.
-It also compares the warnings of names.
+It works out each day from a catalog with that day's figures. It also compares the warnings of names
+and the changes that are out of range, and checks that the books are the same without the changes of
+cost. test/links.sh checks that a broken link isn't taken for having no changes.csv.
 test/size.sh writes a year's books for 100 customers and 2,000 products, in about 12 seconds.
-test/growth.py checks that the time keeps in step with the numbers of customers and products.
+test/growth.py checks that the time keeps in step with the numbers of customers, products and
+changes. A change for a category or for everything takes time and memory for each product that it
+reaches: 10,000 changes of both figures, each on 2,000 products, take about 2 seconds and 1 GB.
