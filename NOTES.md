@@ -1,5 +1,10 @@
 # Notes
 
+## Open question
+- What should a shop pay for a case that costs less than its `round_to`, such as 0.80 with 1.00?
+  Rounding down gives 0.00, which breaks rule 6, and any other price breaks rule 12. So for now that
+  book is refused, as it is when discounts leave nothing to pay, and the run writes none.
+
 ## Rules that must always hold
 1. A printed price is what the rules give, to the cent, on every day and for every quantity that it's
    printed for.
@@ -15,6 +20,8 @@
 10. On each day, the prices, costs, margins and reasons are those that a catalog with that day's
     figures would give.
 11. No change of cost makes any difference to my book.
+12. Every price in my book is a multiple of my `round_to`, and is never above what I'd pay without one.
+13. One shop's rounding makes no difference to another shop's prices.
 
 ## Other rules
 - Every book lists the whole catalog, in its order. Amounts have no currency sign.
@@ -23,8 +30,9 @@
 - A percentage is rounded as it's taken off, before the next discount. Half a cent goes to the
   customer.
 - A price may be below cost, since a promotion may be meant to lose money. The command warns, and the
-  representative's copy marks it. But if discounts leave nothing to pay, that's taken for a mistake,
-  and no books are written, even for other customers. `--customer` gets around that.
+  representative's copy marks it. But if discounts or rounding down leave nothing to pay, that's taken
+  for a mistake, and no books are written, even for other customers. `--customer` gets around that.
+  The message names the deals, and the rounding if that took the rest.
 - A shop can't order part of a case. Every price is for a case, and a minimum in units is rounded up
   to whole cases. No price per unit is printed, since it seldom comes to whole cents.
 - Different products don't count together toward a minimum. The price for an order's quantity applies
@@ -37,6 +45,9 @@
   before one on everything, a contract before a discount, and an earlier row before a later one.
   Within a combination, that's settled from its last kind back to its first, and a kind is left out
   if the price can be reached without it.
+- Steps and periods merge by the rounded price, but a reason is chosen by the price before rounding.
+  So it names a deal even if rounding would have reached the same price without it, and a step keeps
+  a reason for each price that was rounded to it.
 - If a merged step has several reasons, each is listed with its own dates or quantities. They're
   merged as prices are: neighboring quantities with the same reason share a line, and so do
   neighboring dates if their list price and all of their reasons are the same. Rows with the same id,
