@@ -31,7 +31,7 @@ fn steps_on(terms: Terms, day: Int) -> List<Step> {
   for at, piece in pieces {
     invariant tile(steps, 1, if at == 0 { 0 } else { pieces[at - 1].last }) and are_merged(steps)
 
-    price = terms.quote(day, piece.first).price
+    price = terms.price(day, piece.first)
     prove every cases: Int {
       if piece.has(cases) { terms.gives(day, cases, price) }
     } by {

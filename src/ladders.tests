@@ -1,3 +1,4 @@
+import ./money { Increment }
 import ./offers { Offer }
 import ./samples { combination, offer, span, timeline }
 
@@ -6,11 +7,17 @@ fn written(steps: [Step]) -> Text {
 }
 
 // The ladder for days 1 to 30, of a product that lists at 20.00 until it's revised.
-fn ladder_of(available: List<Offer>, rule: Str = "", revisions: [(Int, Price)] = []) -> List<Text> {
+fn ladder_of(
+  available: List<Offer>,
+  rule: Str = "",
+  revisions: [(Int, Price)] = [],
+  round_to: Increment = 0.01,
+) -> List<Text> {
   terms = Terms {
     list_price: timeline(20.00, revisions),
     offers: available,
     combinations: [combination(rule)],
+    round_to,
   }
 
   ladder(terms, span(1, 30)).map(period => {
@@ -77,4 +84,27 @@ test "a contract that holds its price through an increase leaves no new period" 
   expect ladder_of(available, revisions: [(10, 21.00)]) == ["1-30: 1+ 18.00"]
   expect ladder_of(available, revisions: [(10, 21.00), (20, 17.00)])
     == ["1-19: 1+ 18.00", "20-30: 1+ 17.00"]
+}
+
+test "a price is rounded down once, after the last offer" {
+  available = [offer("contract", :amount_off(0.55)), offer("promotion", :amount_off(0.55))]
+  expect ladder_of(available, "contract promotion", round_to: 0.10) == ["1-30: 1+ 18.90"]
+}
+
+test "list prices and agreed prices are rounded down too" {
+  available = [offer("contract", :fixed_price(17.99), 10)]
+  expect ladder_of(available, round_to: 0.75) == ["1-30: 1+ 19.50, 10+ 17.25"]
+}
+
+test "prices that are rounded down to the same amount leave no step and no period" {
+  available = [
+    offer("contract", :fixed_price(18.99)),
+    offer("volume1", :percent_off(10), 10),
+    offer("volume2", :fixed_price(17.99), 50),
+    offer("promotion", :fixed_price(18.50), 1, span(10, 19)),
+  ]
+
+  expect ladder_of(available, round_to: 1.00) == ["1-30: 1+ 18.00, 50+ 17.00"]
+  expect ladder_of([], revisions: [(10, 20.99), (20, 21.00)], round_to: 1.00)
+    == ["1-19: 1+ 20.00", "20-30: 1+ 21.00"]
 }

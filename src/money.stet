@@ -5,6 +5,9 @@ pub type Money = Decimal(2)
 // The limit keeps a percentage of any price from overflowing.
 pub type Price = Money where 0 <= it < 1_000_000_000_000
 
+// An amount that prices are rounded to a multiple of.
+pub type Increment = Price where it > 0
+
 pub type Hundredths = Decimal(2)
 pub type Percent = Hundredths where 0 < it < 100
 
@@ -34,6 +37,13 @@ pub fn plus_percent(price: Price, rise: Rise) -> Price? {
   Price.of(Money.units(try Int.of(cents)))
 }
 
+pub fn round_down(price: Price, increment: Increment) -> Price {
+  claim result.units % increment.units == 0
+  claim price.units - increment.units < result.units <= price.units
+
+  Money.units(price.units / increment.units * increment.units)
+}
+
 expect less_percent(24.00, 5) == 22.80
 expect less_percent(0.10, 5) == 0.09
 expect less_percent(0.10, 4.99) == 0.10
@@ -46,3 +56,8 @@ expect plus_percent(999_999_999_999.99, 0) == 999_999_999_999.99
 expect plus_percent(500_000_000_000, 100) is none
 expect plus_percent(999_999_999_999.99, 90_000_000_000_000_000) is none
 expect plus_percent(0, 90_000_000_000_000_000) == 0
+expect round_down(each(18.50, 18.52, 18.54), 0.05) == 18.50
+expect round_down(18.52, 0.01) == 18.52
+expect round_down(1.00, 0.03) == 0.99
+expect round_down(0.99, 1.00) == 0
+expect round_down(999_999_999_999.99, 999_999_999_999.99) == 999_999_999_999.99

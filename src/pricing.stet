@@ -1,6 +1,6 @@
 // The price of one product for one customer, on one day and for one quantity.
 
-import ./money { Price }
+import ./money { Increment, Price }
 import ./offers { Offer, keeps_order }
 import ./spans { Span }
 import ./timelines { Timeline }
@@ -9,9 +9,15 @@ import ./timelines { Timeline }
 pub data Combination { kinds: List<Text> }
 
 // All that decides what one customer pays for one product.
-pub data Terms { list_price: Timeline, offers: List<Offer>, combinations: [Combination] }
+pub data Terms {
+  list_price: Timeline,
+  offers: List<Offer>,
+  combinations: [Combination],
+  round_to: Increment = 0.01,
+}
 
-// A price for a case, and one choice of offers that leads to it from that day's list price.
+// A price for a case before it's rounded down, and one choice of offers that leads to it from that
+// day's list price.
 pub data Quote {
   price: Price,
   used: List<Offer>,
@@ -51,10 +57,18 @@ pub spec fn Terms.is_lowest(self, day: Int, cases: Int, price: Price) -> Bool {
 }
 
 // The price is the lowest that any allowed choice of offers leads to.
-pub spec fn Terms.gives(self, day: Int, cases: Int, price: Price) -> Bool {
+pub spec fn Terms.offers_give(self, day: Int, cases: Int, price: Price) -> Bool {
   opaque
   @is_lowest(day, cases, price) and any used: List<Offer> {
     @allows(day, cases, used) and price == price_after(@list_price.on(day), used)
+  }
+}
+
+// What the customer pays: the price that the offers give, rounded down once.
+pub spec fn Terms.gives(self, day: Int, cases: Int, price: Price) -> Bool {
+  opaque
+  any unrounded: Price {
+    @offers_give(day, cases, unrounded) and price == money.round_down(unrounded, @round_to)
   }
 }
 
@@ -197,7 +211,7 @@ pub spec fn Terms.is_first_row(self, day: Int, cases: Int, quote: Quote, row: In
 
 // If several choices give the lowest price, a single offer wins, and then the first combination.
 pub fn Terms.quote(self, day: Int, cases: Int) -> Quote {
-  claim @gives(day, cases, result.price)
+  claim @offers_give(day, cases, result.price)
   claim @allows(day, cases, result.used)
     and result.price == price_after(@list_price.on(day), result.used)
   claim if result.row is some(row) { @is_first_row(day, cases, result, row) }
@@ -221,6 +235,12 @@ pub fn Terms.quote(self, day: Int, cases: Int) -> Quote {
   }
 
   best
+}
+
+pub fn Terms.price(self, day: Int, cases: Int) -> Price {
+  claim @gives(day, cases, result)
+
+  money.round_down(@quote(day, cases).price, @round_to)
 }
 
 // Splits the days wherever an offer starts or ends, or the list price is revised.

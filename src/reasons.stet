@@ -129,6 +129,7 @@ proof fn same_offers_same_reasons(terms: Terms, day: Int, other_day: Int, reason
 // A day's prices and reasons are those of terms that always have that day's list price.
 pub proof fn only_that_days_list_price_counts(terms: Terms, fixed: Terms, day: Int, cases: Int) {
   require fixed.offers == terms.offers, fixed.combinations == terms.combinations
+  require fixed.round_to == terms.round_to
   require fixed.list_price.revisions.value.is_empty(),
     fixed.list_price.first == terms.list_price.on(day)
   claim every price: Price {

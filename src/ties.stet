@@ -4,16 +4,18 @@ import ./money { Price }
 import ./offers { Effect, Offer, keeps_order }
 import ./pricing { Terms, follows, is_eligible, price_after }
 
-// The offers may be used together, lead to the price that the rules give, and go before every other
-// allowed choice that does.
+// The offers may be used together, lead to the lowest price before rounding down, and go before
+// every other allowed choice that does.
 pub spec fn is_first_choice(used: [Offer], terms: Terms, day: Int, cases: Int) -> Bool {
   opaque
   price = price_after(terms.list_price.on(day), used)
-  terms.allows(day, cases, used) and terms.gives(day, cases, price) and every rival: List<Offer> {
-    if terms.allows(day, cases, rival) and price_after(terms.list_price.on(day), rival) == price {
-      used == rival or goes_before(used, rival, terms)
+  terms.allows(day, cases, used)
+    and terms.offers_give(day, cases, price)
+    and every rival: List<Offer> {
+      if terms.allows(day, cases, rival) and price_after(terms.list_price.on(day), rival) == price {
+        used == rival or goes_before(used, rival, terms)
+      }
     }
-  }
 }
 
 // No offer at all goes first, then single offers in their order, and then the combinations in
