@@ -4,7 +4,7 @@
 import markup
 import ./books { Book, Entry }
 import ./margins { Margin }
-import ./money { Price }
+import ./money { Increment, Price }
 import ./pages { Row, Table, amount_text }
 import ./pricing { Terms }
 import ./reasons { Citation }
@@ -90,15 +90,16 @@ fn reason_lines(terms: Terms, days: Span, cases: Span) -> List<Html> {
       if reason.span != cases { limits.push("cases {pages.cases_text(reason.span)}") }
 
       label: Html = if limits.is_empty() { "" } else { "<i>{limits.join(", ")}:</i> " }
-      lines.push("<div>{label}{working(part.value.list_price, reason.value)}</div>")
+      text = working(part.value.list_price, reason.value, terms.round_to)
+      lines.push("<div>{label}{text}</div>")
     }
   }
 
   lines
 }
 
-// Shows the price after each offer, so that it can be checked by hand.
-fn working(list_price: Price, used: [Citation]) -> Text {
+// Shows the price after each offer and after rounding, so that it can be checked by hand.
+fn working(list_price: Price, used: [Citation], round_to: Increment) -> Text {
   var text = "List {amount_text(list_price)}", price = list_price
   for offer in used {
     price = offer.effect.applied_to(price)
@@ -111,5 +112,7 @@ fn working(list_price: Price, used: [Citation]) -> Text {
     text.add(" → {amount_text(price)} ({offer.kind} {offer.id}{effect})")
   }
 
+  rounded = money.round_down(price, round_to)
+  if rounded < price { text.add(" → {amount_text(rounded)} (rounded down)") }
   text
 }

@@ -34,9 +34,17 @@ test "the working shows each offer and the price after it" {
     offer("volume1", :percent_off(2.5)),
     offer("promotion1", :amount_off(1.00)),
   ].map(each => reasons.cite(each))
-  expect working(20.00, []) == "List 20.00"
-  expect working(20.00, used)
+  expect working(20.00, [], 0.01) == "List 20.00"
+  expect working(20.00, used, 0.01)
     == "List 20.00 → 18.00 (contract contract1) → 17.55 (volume volume1, 2.5% off) → 16.55 (promotion promotion1, 1.00 off)"
+}
+
+test "the working only ends with rounding if that lowers the price" {
+  used = [reasons.cite(offer("volume", :percent_off(5)))]
+  expect working(20.00, used, 0.05) == "List 20.00 → 19.00 (volume volume, 5% off)"
+  expect working(20.00, used, 2.00)
+    == "List 20.00 → 19.00 (volume volume, 5% off) → 18.00 (rounded down)"
+  expect working(1234.56, [], 1.00) == "List 1,234.56 → 1,234.00 (rounded down)"
 }
 
 test "a reason for part of a step says which part" {
@@ -69,4 +77,19 @@ test "a reason is given again if its list price really changes" {
   ]
   expect reason_lines(terms, span(5, 9), span(1, 19)).map(line => Text(line.text()))
     == ["<div>List 21.00 → 18.00 (contract contract)</div>"]
+}
+
+test "a reason names an offer even if rounding would have reached the price without it" {
+  terms = Terms {
+    list_price: Timeline(20.90),
+    offers: [offer("volume1", :amount_off(0.40), 10), offer("volume2", :amount_off(0.90), 15)],
+    combinations: [],
+    round_to: 1.00,
+  }
+
+  expect reason_lines(terms, span(0, 9), span(1, 19)).map(line => Text(line.text())) == [
+    "<div><i>cases 1–9:</i> List 20.90 → 20.00 (rounded down)</div>",
+    "<div><i>cases 10–14:</i> List 20.90 → 20.50 (volume volume1, 0.40 off) → 20.00 (rounded down)</div>",
+    "<div><i>cases 15–19:</i> List 20.90 → 20.00 (volume volume2, 0.90 off)</div>",
+  ]
 }
