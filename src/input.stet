@@ -4,6 +4,7 @@
 import time
 import unicode
 import ./changes { Adjustment, Change, Changes }
+import ./money { Increment }
 import ./offers { Effect }
 import ./pricing { Combination }
 import ./sheets { BadRow, BadSheet, Layout, Row }
@@ -26,7 +27,7 @@ const catalog_layout = Layout {
 const customers_layout = Layout {
   file: "customers.csv",
   required: ["customer", "name"],
-  optional: ["groups"],
+  optional: ["groups", "round_to"],
 }
 
 const contracts_layout = Layout { file: "contracts.csv", required: ["id"], optional: deal_columns }
@@ -233,10 +234,14 @@ fn read_customers(text: Str) -> List<Customer> {
       all_groups.add(group)
     }
 
-    customers.push(Customer { id, name: row.text("name"), groups })
+    customers.push(Customer { id, name: row.text("name"), groups, round_to: round_to_of(row) })
   })
 
   customers
+}
+
+fn round_to_of(row: Row) -> Increment {
+  if row.get("round_to") is none { 0.01 } else { row.positive_amount("round_to") }
 }
 
 fn read_combinations(text: Str) -> List<Combination> {

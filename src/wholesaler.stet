@@ -1,5 +1,6 @@
 // All that the wholesaler knows, and the part of it that concerns one customer.
 
+import ./money { Increment }
 import ./offers { Effect, Offer }
 import ./pricing { Combination, Terms }
 import ./spans { Span }
@@ -10,7 +11,7 @@ pub type Count = Int where it >= 1
 // What any customer may know about a product. Its cost is kept apart, in `Wholesaler.costs`.
 pub data Product { code: Text, name: Text, category: Text?, case_size: Count, list_price: Timeline }
 
-pub data Customer { id: Text, name: Text, groups: List<Text> }
+pub data Customer { id: Text, name: Text, groups: List<Text>, round_to: Increment = 0.01 }
 
 pub type Audience = everyone | group(Text) | customer(Text)
 pub type Scope = everything | category(Text) | product(Text)
@@ -172,13 +173,20 @@ pub fn Account.terms(self, product: Product) -> Terms {
   var offers = @offers_in(:product(product.code), product)
   if product.category is some(category) { offers.append(@offers_in(:category(category), product)) }
   offers.append(@offers_in(:everything, product))
-  Terms { list_price: product.list_price, offers, combinations: @combinations }
+  Terms {
+    list_price: product.list_price,
+    offers,
+    combinations: @combinations,
+    round_to: @customer.round_to,
+  }
 }
 
 // A customer's terms have the offer of every deal for that customer and product, and no others.
 pub proof fn terms_are_own(wholesaler: Wholesaler, customer: Customer, product: Product) {
   claim if wholesaler.account(customer).terms(product) returns terms {
-    terms.list_price == product.list_price and terms.combinations == wholesaler.combinations
+    terms.list_price == product.list_price
+      and terms.combinations == wholesaler.combinations
+      and terms.round_to == customer.round_to
   }
 
   claim if wholesaler.account(customer).terms(product) returns terms {
