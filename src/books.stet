@@ -14,7 +14,7 @@ pub type Book {
 
 pub data Entry { product: Product, ladder: List<Period> }
 
-// Discounts leave nothing to pay for the product, from this day and quantity.
+// Discounts or rounding down leave nothing to pay for the product, from this day and quantity.
 pub data GivenAway { product: Product, day: Int, cases: Int }
 
 // The rules give a price of 0.00 for an order that the book would have to cover.

@@ -111,10 +111,19 @@ fn choose(customers: [Customer], ids: [Text]) -> List<Customer> {
 
 fn book_for(account: Account, days: Span) -> Book {
   Book.new(account, days) catch given {
-    used = ties.first_choice(account.terms(given.product), given.day, given.cases)
+    terms = account.terms(given.product)
+    var causes = ties.first_choice(terms, given.day, given.cases).map(offer => offer.id)
+    unrounded = terms.quote(given.day, given.cases).price
+    if unrounded > 0 {
+      causes.push(
+        "rounding {pages.amount_text(unrounded)} down to a multiple of {pages.amount_text(terms.round_to)}"
+      )
+    }
+
     order = "{given.cases.with_noun("case", "cases")} of {given.product.code} on {pages.day_text(given.day)}"
-    deals = used.map(offer => offer.id).join(" and ")
-    fail Failure.bad_input("{account.customer.id} would pay nothing for {order}, after {deals}")
+    fail Failure.bad_input(
+      "{account.customer.id} would pay nothing for {order}, after {causes.join(" and ")}"
+    )
   }
 }
 

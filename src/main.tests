@@ -619,3 +619,34 @@ test "a bad round_to is a bad row, even if that shop is left out" with scenarios
       }
   })
 }
+
+test "a price that's rounded down to nothing is refused, and the message says why" with scenarios {
+  (list_price, amount_off, problem): (Str, Str, Str) = each(
+    ("0.99", "0.50", "1 Jan 2027, after rounding 0.99 down to a multiple of 1.00"),
+    ("1.00", "0.20", "1 Feb 2027, after P-1 and rounding 0.80 down to a multiple of 1.00"),
+    ("1.00", "1.00", "1 Feb 2027, after P-1"),
+  )
+
+  with_tool(() => {
+    write_catalog(
+      "SALT,Salt,,12,0.00,{list_price}",
+      "P-1,promotion,everyone,SALT,,{amount_off},2027-02-01,",
+    )
+    expect run_for("kiosk,Station Kiosk,1.00") == CommandResult {
+      exit_code: 1,
+      stderr: "kiosk would pay nothing for 1 case of SALT on {problem}\n",
+    }
+
+    expect read_file("out/customers/kiosk.html") is none
+  })
+}
+
+test "a shop whose rounding leaves nothing to pay can be left out" with scenarios {
+  with_tool(() => {
+    write_catalog("SALT,Salt,,12,0.00,0.99")
+    shops = "luna,Cafe Luna,\nkiosk,Station Kiosk,1.00"
+    expect run_for(shops).exit_code == 1 and read_file("out/customers/luna.html") is none
+    expect run_for(shops, "--out out --customer luna") == CommandResult { stdout: wrote_one }
+    expect rows_of("out/customers/luna.html")[0].ends_with("| 0.99")
+  })
+}
