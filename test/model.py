@@ -93,6 +93,9 @@ def make_wholesaler(rng):
         customer["groups"] = ";".join([customer["groups"], *more])
     products[-1]["category"] = rng.choice(["", "", *OTHER_NAMES])
     changes = make_changes(rng, sorted({"everything", *(p["category"] for p in products)} - {""}))
+    if rng.random() < 0.75:
+        for customer in customers:
+            customer["round_to"] = rng.choice(["", "0.01", "0.05", "0.10", "0.07", "0.5", "1", "3.00"])
     return products, customers, deals, combinations, changes
 
 
@@ -163,8 +166,13 @@ def price_after(product, deals):
     return price
 
 
+def rounded_down(price, customer):
+    multiple = Fraction(customer.get("round_to") or "0.01")
+    return price - price % multiple
+
+
 def choices(deals, combinations, customer, product, day, cases):
-    """Maps the ids of each allowed choice of deals to its price, in NOTES.md's order for ties."""
+    """Maps the ids of each allowed choice of deals to its unrounded price, in the order for ties."""
     usable = [deal for deal in deals if applies(deal, customer, product, day, cases)]
     usable.sort(key=lambda deal: ("product" not in deal, deal.get("category") == "everything",
                                   deal["kind"] != "contract"))
@@ -213,7 +221,7 @@ def read_page(path, headings):
     return ladders
 
 
-def check_ladder(ladder, allowed):
+def check_ladder(customer, ladder, allowed):
     assert [day for days, _ in ladder for day in days] == DAYS
     assert all(a[1] != b[1] for a, b in zip(ladder, ladder[1:])), "periods aren't merged"
     for days, steps in ladder:
@@ -221,7 +229,8 @@ def check_ladder(ladder, allowed):
         assert all(Fraction(a[1]) > Fraction(b[1]) for a, b in zip(steps, steps[1:]))
         for text, price in steps:
             for cell in itertools.product(days, read_cases(text)):
-                assert Fraction(price) == min(allowed[cell].values()), (cell, price, allowed[cell])
+                lowest = rounded_down(min(allowed[cell].values()), customer)
+                assert Fraction(price) == lowest, (cell, price, allowed[cell])
 
 
 def check_margins(product_on, days, price, *cells):
@@ -254,7 +263,10 @@ def check_details(product_on, days, step, allowed):
         for cell in itertools.product(read_days(own_days.rstrip(", ")) if own_days else days,
                                       read_cases(own_cases or text)):
             shown = [Fraction(amount) for amount in re.findall(r"(?:List|→) ([\d.]+)", working)]
-            assert shown == [allowed[cell][ids[:n]] for n in range(len(ids) + 1)], working
+            after_deals = [allowed[cell][ids[:n]] for n in range(len(ids) + 1)]
+            rounding = [Fraction(price)] if Fraction(price) < after_deals[-1] else []
+            assert shown == after_deals + rounding, working
+            assert working.endswith(" (rounded down)") == bool(rounding), working
             assert shown[-1] == Fraction(price), working
             assert ids == min(allowed[cell], key=allowed[cell].get), (working, allowed[cell])
             explained.append(cell)
@@ -297,6 +309,17 @@ def check_costs_are_hidden(seed, products, customers, deals, combinations, chang
         assert filecmp.cmp(f"out{seed}/{page}", f"same{seed}/{page}", shallow=False)
 
 
+def check_rounding_is_own(seed, products, customers, deals, combinations, changes):
+    """Takes the column away, which mustn't change a page of a shop that doesn't round."""
+    plain = [{column: cell for column, cell in customer.items() if column != "round_to"}
+             for customer in customers]
+    save(f"plain{seed}", products, plain, deals, combinations, changes)
+    assert write_books(f"plain{seed}", f"unrounded{seed}", DAYS).returncode == 0
+    for id in [c["customer"] for c in customers if c.get("round_to") in ["", "0.01"]]:
+        for page in [f"customers/{id}.html", f"representatives/{id}.confidential.html"]:
+            assert filecmp.cmp(f"out{seed}/{page}", f"unrounded{seed}/{page}", shallow=False)
+
+
 def check(seed):
     wholesaler = make_wholesaler(random.Random(seed))
     products, customers, deals, combinations, changes = wholesaler
@@ -313,22 +336,28 @@ def check(seed):
              {(day, cases): choices(deals, combinations, customer, product_on[day], day, cases)
               for day, cases in itertools.product(DAYS, QUANTITIES)}
              for customer in customers for code, (product_on, _) in dated.items()}
-    if any(0 in prices.values() for allowed in model.values() for prices in allowed.values()):
+    lowest = [(min(prices.values()), customer) for customer in customers for code in dated
+              for prices in model[customer["customer"], code].values()]
+    if any(rounded_down(price, customer) == 0 for price, customer in lowest):
         assert run.returncode == 1 and "would pay nothing" in run.stderr, run
         assert not os.path.exists(f"out{seed}") and "warning" not in run.stderr
-        return "refused"
+        if any(price == 0 for price, _ in lowest):
+            return "refused"
+        assert " down to a multiple of " in run.stderr, run
+        return "rounded to nothing"
 
     assert run.returncode == 0, run
     narrow = write_books(f"in{seed}", f"narrow{seed}", DAYS[:1], "--customer=cy")
     warnings = name_warnings(products, customers, deals)
     assert after_losses(run) == after_losses(narrow) == warnings, (run, narrow, warnings)
-    for id in [customer["customer"] for customer in customers]:
+    for customer in customers:
+        id = customer["customer"]
         book = read_page(f"out{seed}/customers/{id}.html", BOOK_HEADINGS)
         copy = read_page(f"out{seed}/representatives/{id}.confidential.html", COPY_HEADINGS)
         assert list(book) == list(copy) == [product["product"] for product in products]
         for product in products:
             code = product["product"]
-            check_ladder(book[code], model[id, code])
+            check_ladder(customer, book[code], model[id, code])
             assert book[code] == [(days, [step[:2] for step in steps]) for days, steps in copy[code]]
             for days, steps in copy[code]:
                 for step in steps:
@@ -336,16 +365,18 @@ def check(seed):
         losses = sum("below cost" in str(ladder) for ladder in copy.values())
         assert re.findall(rf"{id} can buy (\d+)", run.stderr) == ([str(losses)] if losses else [])
     check_costs_are_hidden(seed, *wholesaler)
+    check_rounding_is_own(seed, *wholesaler)
     return "written"
 
 
 outcomes = []
-for seed in range(150):
+for seed in range(200):
     try:
         outcomes.append(check(seed))
     except Exception:
         print(f"seed {seed} failed")
         raise
-assert set(outcomes) == {"written", "refused", "bad changes"}
-print(f"{outcomes.count('written')} sets of books, {outcomes.count('refused')} refusals and "
+assert set(outcomes) == {"written", "refused", "rounded to nothing", "bad changes"}
+print(f"{outcomes.count('written')} sets of books, {outcomes.count('refused')} refusals, "
+      f"{outcomes.count('rounded to nothing')} prices rounded to nothing and "
       f"{outcomes.count('bad changes')} files of bad changes agree")
