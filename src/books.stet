@@ -52,6 +52,12 @@ pub fn Book.new(account: Account, days: Span) -> Book fails GivenAway {
     }
   }
 
+  claim if succeeds {
+    every entry in result.entries {
+      ladders.are_multiples(entry.ladder, account.customer.round_to)
+    }
+  }
+
   entries = account.products.map(product => entry_for(account, product, days))
   Book { customer_name: account.customer.name, days, entries }
 }
@@ -67,11 +73,16 @@ fn entry_for(account: Account, product: Product, days: Span) -> Entry {
     }
   }
 
+  claim if succeeds {
+    ladders.are_multiples(result.ladder, account.customer.round_to)
+  }
+
   claim if fails GivenAway(given) {
     given.product == product and given.is_real(account.terms(product), days)
   }
 
   ladder = ladders.ladder(account.terms(product), days)
+  proof ladders.prices_are_round(ladder, account.terms(product), days)
   for period in ladder {
     if period.value.first_where(step => step.value == 0) is some(free) {
       proof ladders.step_is_real(ladder, account.terms(product), days, period, free)

@@ -1,6 +1,6 @@
 // Finds the quantities and dates at which a price really changes.
 
-import ./money { Price }
+import ./money { Increment, Price }
 import ./pricing { Terms }
 import ./spans { Run, Span, add_run, are_merged, tile }
 
@@ -94,6 +94,24 @@ pub proof fn step_is_real(periods: [Period], terms: Terms, days: Span, period: P
 
   spans.covers_just(periods, days.first, days.last)
   spans.covers_just(period.value, 1, no_limit)
+}
+
+pub spec fn are_multiples(periods: [Period], increment: Increment) -> Bool {
+  opaque
+  every period in periods {
+    every step in period.value { step.value.units % increment.units == 0 }
+  }
+}
+
+pub proof fn prices_are_round(periods: [Period], terms: Terms, days: Span) {
+  require is_ladder(periods, terms, days)
+  claim are_multiples(periods, terms.round_to)
+
+  prove every period in periods {
+    every step in period.value { step.value.units % terms.round_to.units == 0 }
+  } by {
+    step_is_real(periods, terms, days, period, step)
+  }
 }
 
 proof fn same_offers_same_steps(terms: Terms, day: Int, other_day: Int, steps: [Step]) {

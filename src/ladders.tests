@@ -1,4 +1,3 @@
-import ./money { Increment }
 import ./offers { Offer }
 import ./samples { combination, offer, span, timeline }
 

@@ -339,3 +339,30 @@ pub proof fn more_never_costs_more(
   require fewer <= more, terms.gives(day, fewer, a), terms.gives(day, more, b)
   claim b <= a
 }
+
+// The terms only differ in what their prices are rounded to, if in that.
+pub spec fn Terms.has_same_deals(self, other: Terms) -> Bool {
+  @list_price == other.list_price
+    and @offers == other.offers
+    and @combinations == other.combinations
+}
+
+// A price is the largest multiple of `round_to` that isn't above what's paid with no rounding.
+pub proof fn rounding_only_lowers(
+  terms: Terms,
+  plain: Terms,
+  day: Int,
+  cases: Int,
+  price: Price,
+  plain_price: Price,
+) {
+  require terms.has_same_deals(plain), plain.round_to == 0.01
+  require terms.gives(day, cases, price), plain.gives(day, cases, plain_price)
+  claim price.units % terms.round_to.units == 0
+  claim plain_price.units - terms.round_to.units < price.units <= plain_price.units
+}
+
+pub proof fn one_cent_changes_nothing(terms: Terms, day: Int, cases: Int, price: Price) {
+  require terms.round_to == 0.01
+  claim terms.gives(day, cases, price) == terms.offers_give(day, cases, price)
+}

@@ -140,3 +140,11 @@ pub proof fn only_that_days_list_price_counts(terms: Terms, fixed: Terms, day: I
     explains(cited, terms, day, cases) == explains(cited, fixed, day, cases)
   }
 }
+
+// A reason names the same offers however the price is rounded.
+pub proof fn rounding_changes_no_reason(terms: Terms, other: Terms, day: Int, cases: Int) {
+  require terms.has_same_deals(other)
+  claim every cited: List<Citation> {
+    explains(cited, terms, day, cases) == explains(cited, other, day, cases)
+  }
+}

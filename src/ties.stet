@@ -209,7 +209,18 @@ proof fn goes_one_way(a: [Offer], b: [Offer], kinds: [Text], terms: Terms) {
   claim not (goes_before_within(a, b, kinds, terms) and goes_before_within(b, a, kinds, terms))
 }
 
-// A reason never names an offer that makes no difference: without it, the price would be higher.
+// Rounding down what a reason's offers lead to gives the price that's paid.
+pub proof fn leads_to_the_price(used: List<Offer>, terms: Terms, day: Int, cases: Int) {
+  require is_first_choice(used, terms, day, cases)
+  claim terms.gives(
+    day,
+    cases,
+    money.round_down(price_after(terms.list_price.on(day), used), terms.round_to),
+  )
+}
+
+// A reason never names an offer that makes no difference: without it, the price before rounding
+// down would be higher.
 pub proof fn every_offer_counts(used: List<Offer>, terms: Terms, day: Int, cases: Int, at: Int) {
   require is_first_choice(used, terms, day, cases), 0 <= at < used.size
   claim price_after(terms.list_price.on(day), used.without(at))

@@ -256,3 +256,15 @@ proof fn scope_is_in_order(
     offers == own_offers(wholesaler.deals.all, customer, scope, product)
   }
 }
+
+// A customer's `round_to` has no part in which deals they get.
+pub proof fn rounding_changes_no_deal(
+  wholesaler: Wholesaler,
+  customer: Customer,
+  product: Product,
+) {
+  claim if wholesaler.account(customer).terms(product) returns terms
+      and wholesaler.account(Customer { ..customer, round_to: 0.01 }).terms(product) returns plain {
+    terms.has_same_deals(plain)
+  }
+}
