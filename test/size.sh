@@ -1,13 +1,14 @@
 #!/bin/sh
 # Times the built program, $PROGRAM, on a year's books for a wholesaler with 2,000 products and 100
-# customers, or as many as the first argument says. Each customer has 100 contract prices.
+# customers, or as many as the first argument says. Each customer has 100 contract prices, and
+# every other one has them rounded down.
 set -e
 customers=${1:-100}
 mkdir in
 cd in
 awk -v customers="$customers" 'BEGIN {
   print "product,name,category,case_size,cost,list_price" > "catalog.csv"
-  print "customer,name,groups" > "customers.csv"
+  print "customer,name,groups,round_to" > "customers.csv"
   print "id,customer,product,price" > "contracts.csv"
   print "id,kind,group,product,category,percent_off,min_units,from,to" > "discounts.csv"
   print "kinds\ncontract + promotion\nquantity + promotion" > "combinations.csv"
@@ -20,7 +21,7 @@ awk -v customers="$customers" 'BEGIN {
     printf "Q%d-%d,quantity,everyone,,c%d,%d,%d,,\n", c, tier, c, 3 * tier, 100 * tier > "discounts.csv"
   print "SUMMER,promotion,everyone,,everything,2,,2027-07-01,2027-07-31" > "discounts.csv"
   for (c = 0; c < customers; c++) {
-    printf "shop%d,Shop %d,g%d;g%d\n", c, c, c % 7, (c + 3) % 7 > "customers.csv"
+    printf "shop%d,Shop %d,g%d;g%d,%s\n", c, c, c % 7, (c + 3) % 7, c % 2 ? "0.05" : "" > "customers.csv"
     for (n = 0; n < 100; n++) printf "C%d,shop%d,P%d,19.50\n", c, c, (c + n * 19) % 2000 > "contracts.csv"
   }
 }'
@@ -32,5 +33,6 @@ echo "$customers customers took $(( $(date +%s) - start )) s"
 test "$(ls out/customers | wc -l)" -eq "$customers"
 test "$(ls out/representatives | wc -l)" -eq "$customers"
 test "$(grep -c '<tbody>' out/customers/shop0.html)" -eq 2000
+test "$(grep -c '[1-46-9]</b>' out/customers/shop1.html)" -eq 0
 du -sh out
 rm -r out
