@@ -41,7 +41,7 @@ case.
 | File | Columns |
 |-|-|
 | catalog.csv | `product`, `name`, `case_size`, `cost`, `list_price`, and optionally `category` |
-| customers.csv | `customer`, `name`, and optionally `groups`, separated by `;` |
+| customers.csv | `customer`, `name`, and optionally `groups`, separated by `;`, and `round_to` |
 | contracts.csv | `id`, and a deal's columns. Its deals have the kind `contract` |
 | discounts.csv | `id`, `kind`, and a deal's columns. A kind is any name, such as `promotion` |
 | combinations.csv | `kinds`, such as `contract + promotion` |
@@ -61,6 +61,18 @@ by deals that a row of combinations.csv allows together. A row allows at most on
 kinds, and any of them may be left out. They apply in the row's order, each to the price that the one
 before it left, and a percentage is rounded to the cent each time. A kind that combines with nothing
 needs a row to itself. [NOTES.md](NOTES.md) has the finer points.
+
+## Shops that pay cash
+A shop's `round_to` is an amount above 0.00, such as 0.05 or 1.00. Each of its prices, even a list
+price or a contract's, is rounded down to a multiple of that, once, after the last deal. A blank cell
+or 0.01 changes nothing. The book just prints the rounded prices. The margins, the "below cost" mark
+and the warning go by them too, and where rounding lowers a price, its reason ends with that:
+
+    List 20.00 → 19.00 (contract C-1, 5% off) → 18.52 (promotion P-1, 2.5% off) → 18.50 (rounded down)
+
+A price that's less than `round_to` would come to 0.00, so the run exits with 1 and writes no books:
+
+    kiosk would pay nothing for 1 case of SALT on 1 Jan 2027, after rounding 0.80 down to a multiple of 1.00
 
 ## List prices and costs that change
 The catalog gives the figures before any change. A row of changes.csv changes the list price, the cost
@@ -101,8 +113,11 @@ crash.
   is made from. That a row's cells are taken for the right figure is only tested.
 
 **Prices**
-- A step's price is the lowest that the rules allow, on each of its days and for each of its
-  quantities. Just the deals for that customer and product count, and none of them is left out.
+- A step's price is the lowest that the deals allow, rounded down to the customer's `round_to`, on each
+  of its days and for each of its quantities. Just the deals for that customer and product count, and
+  none of them is left out.
+- Every price in a book is a multiple of its `round_to`. It's never above what the shop would pay
+  without one, and is less than one `round_to` below that. Rounding to 0.01 changes no price.
 - Each day of the book and each quantity has exactly one price.
 - Neighboring steps have different prices, and neighboring periods differ in some price.
 - No price is above that day's list price or a contract's price that's in force, and ordering more
@@ -111,9 +126,10 @@ crash.
 
 **Reasons and margins**
 - Each day and quantity of a step has one reason. Its deals may be used together and lead from that
-  day's list price to the price, which would be higher without any one of them.
-- Of the choices that give the same price, the reason is the first in NOTES.md's order. That the
-  deals are read in order, with contracts first, is only tested.
+  day's list price to the price before it's rounded down, which would be higher without any one of
+  them. They're the same deals whatever the shop's `round_to`.
+- Of the choices that give the same price before it's rounded down, the reason is the first in
+  NOTES.md's order. That the deals are read in order, with contracts first, is only tested.
 - Neighboring quantities have different reasons, and neighboring dates differ in their list price or
   in some reason.
 - Each day of a row has one margin, which is the row's price less the product's cost on that day. Its
@@ -124,8 +140,9 @@ crash.
 **Pages and files**
 - Both copies have one row for each step of each product, in order. The representative's row is the
   customer's, byte for byte, followed by the cells for that step's costs, margins and reasons.
-- A customer's finished page is the same whatever the costs, the other customers and the deals that
-  aren't meant for them. That page is the only one that's handed over to be saved under their name.
+- A customer's finished page is the same whatever the costs, the other customers and their rounding,
+  and the deals that aren't meant for them. That page is the only one that's handed over to be saved
+  under their name.
 - A run that succeeds adds both copies for each customer that was asked for, for the dates that were
   asked for, and no other file. Given valid options, no other run exits with 0.
 - Data is only accepted if each product has its own code and a cost, no two customers' ids are the
@@ -150,7 +167,8 @@ That no price is 0.00 is checked on every run, which otherwise writes no book fo
   files are accepted. That includes finding changes.csv, and listing its bad rows by line.
 - The text of the headings, the cells and the messages. That includes how a price or a date is
   written, which rows a product's name and dates stand beside, the "below cost" mark, and turning the
-  margins and reasons that were found into lines, with the price after each deal.
+  margins and reasons that were found into lines, with the price after each deal and after rounding.
+- That a shop with a blank `round_to`, or 0.01, gets the same bytes as with no such column.
 - The order of the warnings of names, and their text, with its first id or code and its count.
 - That the bytes of a page reach its file, and that a crash or a failing disk leaves all of the books
   or none.
@@ -159,7 +177,8 @@ test/model.py compares the written pages with a slow model of the rules, for eac
 the prices, the margins, which reasons are given and how they're merged, and each cell's heading.
 It works out each day from a catalog with that day's figures. It also compares the warnings of names
 and the changes that are out of range, and checks that the books are the same without the changes of
-cost. test/links.sh checks that a broken link isn't taken for having no changes.csv.
+cost, and that a shop that doesn't round has the same pages whether or not others do.
+test/links.sh checks that a broken link isn't taken for having no changes.csv.
 test/size.sh writes a year's books for 100 customers and 2,000 products, in about 12 seconds.
 test/growth.py checks that the time keeps in step with the numbers of customers, products and
 changes. A change for a category or for everything takes time and memory for each product that it
