@@ -99,18 +99,21 @@ row through that increase, and the representative's copy gives it a line for eac
 Its reason is given twice too, from "List 20.00" and from "List 21.00".
 
 ## What's proved
-These hold for the data once it's been read. They're about runs that finish, and don't rule out a
-crash.
+These are about the figures and reasons that are worked out from the data. Reading the files, and
+writing the right text in each cell of a page, are only tested. The proofs are about runs that finish,
+and don't rule out a crash.
 
 **Changes**
-- A product's list price and cost start as the catalog's. On each day, each is what the one change
-  that counts makes of the day before's, rounded as above, or else stays as it was.
+- A product's list price and cost start as the catalog's. Each stays as it is until a day with a
+  change. Then the one change that counts is applied to the day before's figure, rounded as above.
 - The changes are only accepted if none that counts takes a list price to 0.00, or either figure to a
-  trillion or more, on any date. A change is only found to be out of range if it counts and does so.
-- A day's prices and reasons are those that they'd be if that day's list price never changed. Its
-  margins are from that day's cost.
-- The changes of cost have no part in a product's list price or anything else that a customer's page
-  is made from. That a row's cells are taken for the right figure is only tested.
+  trillion or more, on any date. No other change is called out of range.
+- A day's prices and reasons go by that day's list price and no other's. Its margins go by that day's
+  cost.
+- A change of cost never alters a list price, or anything else on a customer's page.
+
+It's only tested that each cell of changes.csv is taken for the right figure, and that the changed
+figures are the ones handed on to the books.
 
 **Prices**
 - A step's price is the lowest that the deals allow, rounded down to the customer's `round_to`, on each
@@ -125,49 +128,53 @@ crash.
 - A book is only refused if the rules give 0.00 for some product and quantity, on one of its days.
 
 **Reasons and margins**
-- Each day and quantity of a step has one reason. Its deals may be used together and lead from that
-  day's list price to the price before it's rounded down, which would be higher without any one of
-  them. They're the same deals whatever the shop's `round_to`.
+- Each day and quantity of a step has one reason. Its deals may be used together, and lead from that
+  day's list price to the price before it's rounded down. Without any one of them, that price would be
+  higher. They're the same deals whatever the shop's `round_to`.
 - Of the choices that give the same price before it's rounded down, the reason is the first in
   NOTES.md's order. That the deals are read in order, with contracts first, is only tested.
 - Neighboring quantities have different reasons, and neighboring dates differ in their list price or
   in some reason.
 - Each day of a row has one margin, which is the row's price less the product's cost on that day. Its
   percentage is of the price, to the nearest tenth. Neighboring stretches of days have different costs.
-- A customer gets a warning just if some product's price is below its cost of the same day, for some
-  day of the book and some quantity. Its count is the number of those products.
+- A run that writes a customer's book warns if, and only if, some price in it is below that day's
+  cost. The warning's count is the number of products with such a price.
 
 **Pages and files**
 - Both copies have one row for each step of each product, in order. The representative's row is the
-  customer's, byte for byte, followed by the cells for that step's costs, margins and reasons.
+  customer's, byte for byte, followed by the cells for costs, margins and reasons.
 - A customer's finished page is the same whatever the costs, the other customers and their rounding,
   and the deals that aren't meant for them. That page is the only one that's handed over to be saved
   under their name.
 - A run that succeeds adds both copies for each customer that was asked for, for the dates that were
-  asked for, and no other file. Given valid options, no other run exits with 0.
+  asked for, and no other file. A run that's asked for books only exits with 0 if it wrote them.
 - Data is only accepted if each product has its own code and a cost, no two customers' ids are the
   same but for case, and no combination has a kind twice.
 - In data that's accepted, no customer's id has more than 200 characters, so no page's name is longer
   than the 255 bytes that a disk usually allows.
-- In data that's accepted, nobody misses a group's deal, and no product a category's, because the name
-  has other capitals there, or an accent that was typed another way.
+- In data that's accepted, no customer or product misses a deal because its group or category was typed
+  with other capitals, or with an accent entered another way. This has two gaps. `Everyone` and
+  `Everything` count as ordinary names, so a deal for one only reaches those that list it, with no
+  warning. And in Turkish names, İ isn't known as the capital of i, nor I as that of ı.
 
 **Names without a deal**
-- When books are written, there's one warning of each group and each category that no deal names,
-  other than the group `everyone`, and none of any other name. Each is for just the customers or
-  products that have the name, in their file's order, whichever dates and customers were asked for.
+- When books are written, each group and each category that no deal names gets one warning, except the
+  group `everyone`. No other name gets one, and even an expired deal counts as naming it. A warning is
+  about all the customers or products that have the name, in their file's order, whichever dates and
+  customers were asked for.
 - These names are only looked for once the books are written and the warnings of prices below cost
   are given. So they never change a book or whether it's written, and a run that writes none gives
   no such warning.
 
-That no price is 0.00 is checked on every run, which otherwise writes no book for anyone.
+Every run checks that no price is 0.00. If one is, it writes no book for anyone.
 
 ## What's only tested
 - Reading the files: that each row is kept, that each cell becomes the right value, and that good
   files are accepted. That includes finding changes.csv, and listing its bad rows by line.
 - The text of the headings, the cells and the messages. That includes how a price or a date is
-  written, which rows a product's name and dates stand beside, the "below cost" mark, and turning the
-  margins and reasons that were found into lines, with the price after each deal and after rounding.
+  written, which rows a product's name and dates stand beside, and the "below cost" mark. It also
+  includes that a row's cells show its own margins and reasons, with the price after each deal and
+  after rounding.
 - That a shop with a blank `round_to`, or 0.01, gets the same bytes as with no such column.
 - The order of the warnings of names, and their text, with its first id or code and its count.
 - That the bytes of a page reach its file, and that a crash or a failing disk leaves all of the books
