@@ -1,8 +1,10 @@
 // These tests run the real main on a simulated machine, which has the example's files in data/.
 import server/scenarios {
-  CommandResult, check_all_or_nothing, check_concurrent, read_file, remove_file, run_command,
-  write_file,
+  CommandResult, check_all_or_nothing, check_concurrent, main_host, read_file, remove_file,
+  run_command, write_file,
 }
+import system { Disk, Fs }
+import unix { FileControl, FileInfo }
 
 const catalog: [u8] = embed "../example/catalog.csv"
 const customers: [u8] = embed "../example/customers.csv"
@@ -184,6 +186,34 @@ test "a folder that's in use is left alone" with scenarios {
     }
 
     expect read_file("data/catalog.csv") == catalog.utf8()
+  })
+}
+
+const staff = 50
+
+fn make_books_folder(mode: Int, group: Int, user: Int? = none) {
+  write_file("books/placeholder", "")
+  remove_file("books/placeholder")
+  main_host().edit_disk(disk => with Fs, Disk, FileInfo, FileControl = edit disk {
+    file_details.chown("books", user, group) catch e { panic("{e}") }
+    file_details.chmod("books", mode) catch e { panic("{e}") }
+  })
+}
+
+fn mode_and_group(path: Path) -> (Int, Int) {
+  main_host().edit_disk(disk => with FileInfo = edit disk {
+    :ok(found) = FileInfo.stat(:path(path), false) else panic("it's missing")
+    (found.mode, found.group)
+  })
+}
+
+test "an empty folder keeps its group and its mode" with scenarios {
+  (mode, group) = each((0o750, staff), (0o2770, staff), (0o755, 0))
+  with_tool(() => {
+    make_books_folder(mode, group)
+    expect run_command("{quarter} --out books").exit_code == 0
+    expect mode_and_group("books") == (mode, group)
+    expect read_file("books/representatives/luna.confidential.html") is not none
   })
 }
 
