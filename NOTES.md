@@ -22,6 +22,8 @@
 11. No change of cost makes any difference to my book.
 12. Every price in my book is a multiple of my `round_to`, and is never above what I'd pay without one.
 13. One shop's rounding makes no difference to another shop's prices.
+14. Writing the books never changes who may read a folder of the wholesaler's, and nobody whom `--out`
+    shut out can read them.
 
 ## Other rules
 - Every book lists the whole catalog, in its order. Amounts have no currency sign.
@@ -93,5 +95,13 @@
   file does.
 - A data file can't be a link that leads out of its folder.
 - The folder that holds `--out` has to exist, and `--out` can't be `.` or a link.
+- In an empty `--out`, the books get the permissions that a file made there by hand would, so the umask
+  counts. But someone whom its mode lets enter it and not list it, as 751 does, can't open them.
+- An empty `--out` is refused if it's another user's or a disk of its own, if its group can't be given
+  to a new folder, if its owner lacks some right to it, if the folder above can't be written, or if its
+  name has more than 238 bytes. So is one whose access list lets someone enter it but not list it, or
+  can't be copied, as on a Mac.
+- `--out` is also refused if it's made, or its permissions are changed, while the pages are written.
+  Such a change is missed in the last moments of a run, while they're synced to the disk.
 - A run that's interrupted leaves its unfinished books in `.partial-tree-of-NAME`, beside `--out`.
   Only its owner can read that, and the next run with the same `--out` removes it.

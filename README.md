@@ -20,6 +20,10 @@ contract, two promotions and two quantity discounts on beans come to this:
 | 1 Mar 2027 – 31 Mar 2027 | 1–41 | 18.00 |
 | | 42 or more | 17.60 |
 
+An empty folder keeps its group, mode and access list, so it can be one that only the representatives
+may read. Where they can't be kept, the run leaves it as it was, exits with 3 and suggests a new folder
+inside it.
+
 It exits with 1 for a mistake in the data, 2 for a bad option or a file that can't be read, and 3 if
 the books can't be written. A price below cost only gets a warning. If the books are written but the
 line that says so can't be printed, it exits with 101, or with 141 for a closed pipe.
@@ -166,7 +170,8 @@ figures are the ones handed on to the books.
   are given. So they never change a book or whether it's written, and a run that writes none gives
   no such warning.
 
-Every run checks that no price is 0.00. If one is, it writes no book for anyone.
+Every run checks that no price is 0.00. If one is, it writes no book for anyone. Every run also
+checks that the books' folder has the group, mode and access list of the empty one that it replaces.
 
 ## What's only tested
 - Reading the files: that each row is kept, that each cell becomes the right value, and that good
@@ -179,12 +184,15 @@ Every run checks that no price is 0.00. If one is, it writes no book for anyone.
 - The order of the warnings of names, and their text, with its first id or code and its count.
 - That the bytes of a page reach its file, and that a crash or a failing disk leaves all of the books
   or none.
+- That nobody whom an empty `--out` shut out can read the books.
 
 test/model.py compares the written pages with a slow model of the rules, for each day and quantity:
 the prices, the margins, which reasons are given and how they're merged, and each cell's heading.
 It works out each day from a catalog with that day's figures. It also compares the warnings of names
 and the changes that are out of range, and checks that the books are the same without the changes of
 cost, and that a shop that doesn't round has the same pages whether or not others do.
+test/access.py gives the program 400 folders with made-up groups, modes and access lists, and works out
+who can read the books by a model of Linux's rules. It doesn't read them as another user.
 test/links.sh checks that a broken link isn't taken for having no changes.csv.
 test/size.sh writes a year's books for 100 customers and 2,000 products, in about 12 seconds.
 test/growth.py checks that the time keeps in step with the numbers of customers, products and

@@ -8,6 +8,7 @@ import io
 import markup
 import system
 import time
+import ./access { NotKept }
 import ./books { Book, GivenAway }
 import ./customer_copy
 import ./input
@@ -139,7 +140,13 @@ fn add_page(edit tree: file_trees.TreeWriter, name: Str, page: Html) {
 fn write_books(out: cli.File, seller: Wholesaler, customers: [Customer], days: Span) -> List<Int> {
   // Each file is one customer's page or the representative's copy of it, under the name for that.
   // `shows_nothing_private` says what `page_for` can't depend on.
-  claim never uses files except [file_trees.save_tree_with, add_page]
+  claim never uses files except [
+    files.read,
+    file_trees.save_tree_with,
+    add_page,
+    access.pass_on,
+    access.confirm,
+  ]
   claim before add_page(_, name, page) {
     any customer in customers {
       (name == "customers/{customer.id}.html"
@@ -156,6 +163,9 @@ fn write_books(out: cli.File, seller: Wholesaler, customers: [Customer], days: S
         and add_page(name: "representatives/{customer.id}.confidential.html") returned _
     }
   }
+
+  // The books are only saved once their folder is known to let in the same people as `out` does.
+  claim if succeeds { access.confirm returned _ }
 
   // The data is only blamed if a book was refused.
   claim if fails :bad_input(_) { Book.new failed _ }
@@ -174,6 +184,7 @@ fn write_books(out: cli.File, seller: Wholesaler, customers: [Customer], days: S
   }
 
   file_trees.save_tree_with(out.path(), options, tree => {
+    replacement = access.pass_on(out.path())
     for customer in customers {
       account = seller.account(customer)
       book = book_for(account, days)
@@ -184,12 +195,38 @@ fn write_books(out: cli.File, seller: Wholesaler, customers: [Customer], days: S
       add_page(edit tree, "representatives/{customer.id}.confidential.html", confidential)
       losses.push(margins.count_products_below_cost(book, seller.costs))
     }
-  }) catch error.Error(e) {
-    hint = if e.code == "exists" { ". --out has to be a new or empty folder" } else { "" }
-    fail Failure.cannot_write("can't write {out.text()}: {e}{hint}")
+
+    access.confirm(out.path(), replacement)
+  }) catch failure {
+    reason: Text = match failure {
+      Failure(refusal) => fail refusal
+      NotKept(_) => "its group, mode and access list can't be kept{go_inside}"
+      error.Error(e) => "{e}{advice(e, out.path())}"
+    }
+
+    fail Failure.cannot_write("can't write {out.text()}: {reason}")
   }
 
   losses
+}
+
+const go_inside = ". Give --out a new folder inside it"
+
+// Even an empty folder can't be replaced if it's another user's or a disk of its own, or if the one
+// above it can't be written.
+fn advice(e: error.Error, out: Path) -> Str {
+  if e.code is "exists" | "denied" | "read_only" | "cross_device" and is_empty_folder(out) {
+    return go_inside
+  }
+
+  if e.code == "exists" { ". --out has to be a new or empty folder" } else { "" }
+}
+
+fn is_empty_folder(path: Path) -> Bool {
+  (file_details.metadata(path, follow: false)?.kind is some(:folder)
+      and io.list_names(path).is_empty()) catch _ {
+    false
+  }
 }
 
 // Like `page_for`, these two are for claims, and are none if the book is refused.
