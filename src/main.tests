@@ -83,6 +83,26 @@ test "the representative's copy adds margins and reasons to the same rows" with 
   })
 }
 
+test "two shops with one name are told apart by their ids" with scenarios {
+  with_tool(() => {
+    write_catalog("BEANS,Black beans,,12,14.00,20.00")
+    write_file("in/contracts.csv", "id,customer,product,price\nC-1,north,BEANS,18.00")
+    expect run_for("north,Corner Market,\nsouth,Corner Market,")
+      == CommandResult { stdout: "Wrote books for 2 customers to out\n" }
+
+    for id in ["north", "south"] {
+      for (file, copy_name) in [
+        ("customers/{id}.html", "Price book"),
+        ("representatives/{id}.confidential.html", "Representative&#39;s copy"),
+      ] {
+        page = read_file("out/{file}") else panic("{file} is missing")
+        expect page.contains("<title>{copy_name} for Corner Market ({id})</title>")
+        expect page.contains("<h1>{copy_name} for Corner Market ({id})</h1>")
+      }
+    }
+  })
+}
+
 test "costs and other customers' deals don't change a byte of a book" with scenarios {
   with_tool(() => {
     expect run_command("{quarter} --out before").exit_code == 0
