@@ -6,6 +6,7 @@ allowed choice of deals. Days and amounts are few, so that deals often overlap, 
 """
 import csv
 import filecmp
+import html
 import itertools
 import math
 import os
@@ -24,6 +25,8 @@ FIGURES = {"list_price": "list_percent", "cost": "cost_percent"}
 CHANGE_COLUMNS = ["product", "category", "from", *FIGURES, *FIGURES.values()]
 # Slips, and words that a deal may use in another sense.
 OTHER_NAMES = ["cafse", "cafes, north", "cafes", "cans", "everyone", "ann", "A"]
+# Shops may share a name, or have one that looks like another's with its id.
+SHOP_NAMES = ["Corner Market", "Corner Market", "Corner Market (bo)", "ann", "</h1>Bo & Cy's"]
 BOOK_HEADINGS = ("Product", "Dates", "Cases", "Price per case")
 COPY_HEADINGS = (*BOOK_HEADINGS, "Cost", "Margin", "Of price", "Reason")
 
@@ -80,7 +83,7 @@ def make_wholesaler(rng):
                  "cost": rng.choice(["6.00", "8.00", "9.00"]),
                  "list_price": rng.choice(["10.00", "10.10", "9.99"])}
                 for code, category, size in [("A", "cans", 1), ("B", "cans", 3), ("C", "", 2)]]
-    customers = [{"customer": id, "name": id, "groups": groups}
+    customers = [{"customer": id, "groups": groups}
                  for id, groups in [("ann", "north;cafes"), ("bo", "north"), ("cy", "")]]
     kinds = KINDS + rng.choices(KINDS, k=rng.randint(0, 10))
     deals = [make_deal(rng, f"D{n}", kind) for n, kind in enumerate(kinds)]
@@ -96,6 +99,8 @@ def make_wholesaler(rng):
     if rng.random() < 0.75:
         for customer in customers:
             customer["round_to"] = rng.choice(["", "0.01", "0.05", "0.10", "0.07", "0.5", "1", "3.00"])
+    for customer in customers:
+        customer["name"] = rng.choice(SHOP_NAMES)
     return products, customers, deals, combinations, changes
 
 
@@ -219,6 +224,20 @@ def read_page(path, headings):
             ladder = ladders.setdefault(re.search(r"<small>(\w+),", name)[1], [])
             ladder.append((read_days(dates), [row[2:] for row in rows]))
     return ladders
+
+
+def check_titles(out, customers):
+    """Each page says whose it is, in its title and its heading, and no two say the same."""
+    titles = []
+    for customer in customers:
+        id = customer["customer"]
+        for page, copy in [(f"customers/{id}.html", "Price book"),
+                           (f"representatives/{id}.confidential.html", "Representative's copy")]:
+            with open(f"{out}/{page}", encoding="utf-8") as file:
+                title, heading = map(html.unescape, re.findall("<(?:title|h1)>([^<]*)", file.read()))
+            assert title not in titles, f"two pages are headed {title}"
+            assert title == heading == f"{copy} for {customer['name']} ({id})", (title, heading)
+            titles.append(title)
 
 
 def check_ladder(customer, ladder, allowed):
@@ -350,6 +369,7 @@ def check(seed):
     narrow = write_books(f"in{seed}", f"narrow{seed}", DAYS[:1], "--customer=cy")
     warnings = name_warnings(products, customers, deals)
     assert after_losses(run) == after_losses(narrow) == warnings, (run, narrow, warnings)
+    check_titles(f"out{seed}", customers)
     for customer in customers:
         id = customer["customer"]
         book = read_page(f"out{seed}/customers/{id}.html", BOOK_HEADINGS)
