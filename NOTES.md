@@ -24,6 +24,7 @@
 13. One shop's rounding makes no difference to another shop's prices.
 14. Writing the books never changes who may read a folder of the wholesaler's, and nobody whom `--out`
     shut out can read them.
+15. Every book says whose it is, and no two shops' headings are the same.
 
 ## Other rules
 - Every book lists the whole catalog, in its order. Amounts have no currency sign.

@@ -8,7 +8,8 @@ representative's copy has the same rows, and adds the cost, the margin and the r
     tmp/price-books example --from 2027-01-01 --to 2027-03-31 --out tmp/books
 
 That writes `customers/ID.html` and `representatives/ID.confidential.html` in tmp/books, which has to
-be new or empty. For only some customers, add `--customer ID` for each. In Corner Market's book, a
+be new or empty. For only some customers, add `--customer ID` for each. Two shops may have one name, so
+the title and the heading of both copies end with the id. In "Price book for Corner Market (corner)", a
 contract, two promotions and two quantity discounts on beans come to this:
 
 | Dates | Cases | Price per case |
@@ -190,7 +191,8 @@ test/model.py compares the written pages with a slow model of the rules, for eac
 the prices, the margins, which reasons are given and how they're merged, and each cell's heading.
 It works out each day from a catalog with that day's figures. It also compares the warnings of names
 and the changes that are out of range, and checks that the books are the same without the changes of
-cost, and that a shop that doesn't round has the same pages whether or not others do.
+cost, that a shop that doesn't round has the same pages whether or not others do, and that each page is
+headed with its own shop's name and id.
 test/access.py gives the program 400 folders with made-up groups, modes and access lists, and works out
 who can read the books by a model of Linux's rules. It doesn't read them as another user.
 test/links.sh checks that a broken link isn't taken for having no changes.csv.

@@ -7,6 +7,7 @@ import ./wholesaler { Account, Product }
 
 // Only `new` can make one, so both copies of a book print the prices that it found.
 pub type Book {
+  pub readonly customer_id: Text,
   pub readonly customer_name: Text,
   pub readonly days: Span,
   pub readonly entries: List<Entry>,
@@ -29,7 +30,8 @@ pub fn Book.new(account: Account, days: Span) -> Book fails GivenAway {
   }
 
   claim if succeeds {
-    result.customer_name == account.customer.name
+    result.customer_id == account.customer.id
+      and result.customer_name == account.customer.name
       and result.days == days
       and result.entries.size == account.products.size
   }
@@ -59,7 +61,7 @@ pub fn Book.new(account: Account, days: Span) -> Book fails GivenAway {
   }
 
   entries = account.products.map(product => entry_for(account, product, days))
-  Book { customer_name: account.customer.name, days, entries }
+  Book { customer_id: account.customer.id, customer_name: account.customer.name, days, entries }
 }
 
 fn entry_for(account: Account, product: Product, days: Span) -> Entry {

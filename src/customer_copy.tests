@@ -32,7 +32,7 @@ test "a page has a row for each step, and escapes names" {
 
   html = page(Book.new(wholesaler.account(shop), span(0, 30)))
 
-  expect html.text().contains("<h1>Price book for Ann &lt;&amp;&gt; Bo</h1>")
+  expect html.text().contains("<h1>Price book for Ann &lt;&amp;&gt; Bo (ann)</h1>")
   expect html.text().contains("""
     <tbody>
     <tr><th rowspan='3'>&lt;i&gt;Rice<small>RICE, case of 6</small></th><td rowspan='1'>1 Jan 1970 – 10 Jan 1970</td><td class='number'>1 or more</td><td class='number'><b>30.00</b></td></tr>

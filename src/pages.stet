@@ -113,13 +113,15 @@ fn finish(top: Html, products: [Html]) -> Html {
 }
 
 fn top_of(title: Str, book: Book, introduction: Html, more_headings: Html) -> Html {
+  // Two shops may have one name, but never one id.
+  heading = "{title} for {book.customer_name} ({book.customer_id})"
   """
     <!doctype html>
     <html lang='en'>
     <meta charset='utf-8'>
     <meta name='viewport' content='width=device-width'>
-    <title>{title} for {book.customer_name}</title>
-    {style}<h1>{title} for {book.customer_name}</h1>
+    <title>{heading}</title>
+    {style}<h1>{heading}</h1>
     <p>Prices for {days_text(book.days)}. {introduction}</p>
     <table>
     <thead><tr><th>Product</th><th>Dates</th><th class='number'>Cases</th><th class='number'>Price per case</th>{more_headings}</tr></thead>
