@@ -599,6 +599,44 @@ test "a changes.csv that can't be read isn't taken for a missing one" with scena
   })
 }
 
+const increase = "product,from,list_price\nBEANS,2027-02-01,25.00\n"
+
+test "a misnamed changes.csv gets a warning, and the books are still written" with scenarios {
+  with_tool(() => {
+    write_catalog("BEANS,Black beans,,12,14.00,20.00")
+    write_file("in/Changes.csv", increase)
+    expect run_for("ann,Ann,") == CommandResult {
+      stdout: wrote_one,
+      stderr: "warning: the file \"Changes.csv\" wasn't read\n",
+    }
+
+    expect rows_of("out/customers/ann.html")
+      == ["Black beans BEANS, case of 12 | 1 Jan 2027 – 31 Mar 2027 | 1 or more | 20.00"]
+  })
+}
+
+test "warnings of unread files come last, and skip hidden files and other folders" with scenarios {
+  with_tool(() => {
+    write_catalog("BEANS,Black beans,cans,12,14.00,20.00")
+    write_file("in/changes.csv", "product,from,cost\nBEANS,2027-02-01,20.01\n")
+    write_file("in/changes (1).csv", increase)
+    write_file("in/Old.CSV", "\"not even CSV\n")
+    write_file("in/README.txt", "Prices for the quarter\n")
+    write_file("in/._catalog.csv", "x\n")
+    write_file("in/Past/changes.csv", "product,from,list_price\n")
+    expect run_for("ann,Ann,") == CommandResult {
+      stdout: wrote_one,
+      stderr: """
+        warning: ann can buy 1 product below cost
+        warning: no deal names the category "cans", given to BEANS
+        warning: the file "Old.CSV" wasn't read
+        warning: the file "changes (1).csv" wasn't read
+
+        """,
+    }
+  })
+}
+
 // Writes the quarter's books for these shops, with the other files that are in in/.
 fn run_for(shops: Str, options: Str = "--out out") -> CommandResult {
   write_file("in/customers.csv", "customer,name,round_to\n{shops}")
