@@ -637,6 +637,43 @@ test "warnings of unread files come last, and skip hidden files and other folder
   })
 }
 
+type Stem = changes | catalog | discounts | notes
+type Capitals = lower | upper | first
+
+data Misnaming { stem: Stem, capitals: Capitals, is_copy: Bool, has_upper_ending: Bool }
+
+fn Misnaming.name(self) -> Text {
+  stem: Text = match @capitals {
+    :lower => @stem.name
+    :upper => @stem.name.upper_ascii()
+    :first => @stem.name[..1].upper_ascii() + @stem.name[1..]
+  }
+
+  "{stem}{if @is_copy { " copy" } else { "" }}.{if @has_upper_ending { "CSV" } else { "csv" }}"
+}
+
+// A file counts as read if spoiling it stops a run.
+test "each CSV file is either read or warned of, and never both" (
+  file: Misnaming,
+  ignores_case: Bool,
+) with scenarios {
+  name = file.name()
+  with_tool(() => {
+    main_host().edit_disk(disk => { disk.ignores_case = ignores_case })
+    write_catalog("BEANS,Black beans,,12,14.00,20.00")
+    usual = "in/{name.lower_ascii()}"
+    text = read_file(usual) else increase
+    if ignores_case { remove_file(usual) }
+    write_file("in/{name}", text)
+
+    found = run_for("ann,Ann,")
+    write_file("in/{name}", "\"not CSV")
+    was_read = run_for("ann,Ann,", "--out spoiled").exit_code == 1
+    warning: Text = if was_read { "" } else { "warning: the file \"{name}\" wasn't read\n" }
+    expect found == CommandResult { stdout: wrote_one, stderr: warning }
+  })
+}
+
 // Writes the quarter's books for these shops, with the other files that are in in/.
 fn run_for(shops: Str, options: Str = "--out out") -> CommandResult {
   write_file("in/customers.csv", "customer,name,round_to\n{shops}")

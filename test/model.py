@@ -27,6 +27,10 @@ CHANGE_COLUMNS = ["product", "category", "from", *FIGURES, *FIGURES.values()]
 OTHER_NAMES = ["cafse", "cafes, north", "cafes", "cans", "everyone", "ann", "A"]
 # Shops may share a name, or have one that looks like another's with its id.
 SHOP_NAMES = ["Corner Market", "Corner Market", "Corner Market (bo)", "ann", "</h1>Bo & Cy's"]
+# Whether each name is one that's warned of. Two aren't UTF-8, and sort differently as text.
+STRAY_FILES = {b"changes (1).csv": True, b"Old.CSV": True, b"a\nb.cSv": True, b"\x80.csv": True,
+               b"\xff.csv": True, "é.csv".encode(): True, b".hidden.csv": False, b".csv": False,
+               b"changes.csv.txt": False, b"csv": False, b"folder.csv/changes.csv": False}
 BOOK_HEADINGS = ("Product", "Dates", "Cases", "Price per case")
 COPY_HEADINGS = (*BOOK_HEADINGS, "Cost", "Margin", "Of price", "Reason")
 
@@ -310,6 +314,17 @@ def name_warnings(products, customers, deals):
     return lines
 
 
+def add_stray_files(folder, rng):
+    """Returns their warnings."""
+    names = rng.sample(list(STRAY_FILES), rng.randint(0, 5))
+    for path in [os.path.join(folder.encode(), name) for name in names]:
+        os.makedirs(os.path.dirname(path), exist_ok=True)
+        open(path, "w").close()
+    shown = [re.sub(r"\\x(..)", r"\\x{\1}", name.decode(errors="backslashreplace")).replace("\n", r"\x0a")
+             for name in sorted(names) if STRAY_FILES[name]]
+    return [f'warning: the file "{name}" wasn\'t read' for name in shown]
+
+
 def after_losses(run):
     return list(itertools.dropwhile(lambda line: "below cost" in line, run.stderr.splitlines()))
 
@@ -343,6 +358,7 @@ def check(seed):
     wholesaler = make_wholesaler(random.Random(seed))
     products, customers, deals, combinations, changes = wholesaler
     save(f"in{seed}", *wholesaler)
+    file_warnings = add_stray_files(f"in{seed}", random.Random(seed))
     run = write_books(f"in{seed}", f"out{seed}", DAYS)
     dated = {product["product"]: catalogs(product, changes) for product in products}
     if bad_lines := sorted({line for _, lines in dated.values() for line in lines}):
@@ -367,7 +383,7 @@ def check(seed):
 
     assert run.returncode == 0, run
     narrow = write_books(f"in{seed}", f"narrow{seed}", DAYS[:1], "--customer=cy")
-    warnings = name_warnings(products, customers, deals)
+    warnings = name_warnings(products, customers, deals) + file_warnings
     assert after_losses(run) == after_losses(narrow) == warnings, (run, narrow, warnings)
     check_titles(f"out{seed}", customers)
     for customer in customers:
