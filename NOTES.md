@@ -25,6 +25,8 @@
 14. Writing the books never changes who may read a folder of the wholesaler's, and nobody whom `--out`
     shut out can read them.
 15. Every book says whose it is, and no two shops' headings are the same.
+16. When books are written, the wholesaler is warned once of each CSV file in the data's folder that
+    wasn't read. That never changes a book, whether it's written, or the exit code.
 
 ## Other rules
 - Every book lists the whole catalog, in its order. Amounts have no currency sign.
@@ -82,6 +84,9 @@
 - Those warnings follow the ones of prices below cost: groups as they first appear in customers.csv,
   and then categories in the catalog's order. They're the same for any `--from`, `--to` and
   `--customer`, and a run that writes no books prints none.
+- Warnings of unread files come last, in the order of the names' bytes, and are escaped as the others
+  are. They skip folders, and names that begin with a dot. A file that was read through a link, or on a
+  disk that ignores capitals, counts as read. If the data's folder can't be listed, one warning says so.
 - Two groups, or two categories, can't differ just in capitals or in how an accent was typed.
 - A customer's id names their files, so it only has A to Z, a to z, digits, - and _, and two can't
   differ just in case. It has at most 200 characters, even if `--customer` leaves them out. Deals may

@@ -40,7 +40,11 @@ A slip that turns one name into another that has a deal isn't caught.
 ## The files
 The folder has five CSV files in UTF-8, as [example/](example) does. All five have to be there, even
 if one is only a header. A sixth, changes.csv, is optional, so under any other name it goes unread.
-Any of them may have a `note` column, but other unknown columns are refused. Every amount is for one
+Once the books are written, each unread file whose name ends in `.csv`, in any capitals, gets a warning:
+
+    warning: the file "Changes.csv" wasn't read
+
+Any of the six may have a `note` column, but other unknown columns are refused. Every amount is for one
 case.
 
 | File | Columns |
@@ -171,6 +175,11 @@ figures are the ones handed on to the books.
   are given. So they never change a book or whether it's written, and a run that writes none gives
   no such warning.
 
+**Unread files**
+- They're looked for once in each run that writes its books, after those are written and the other
+  warnings are given, and in no other run. That never changes the exit code. Finding them, and their
+  warnings' text and order, are only tested.
+
 Every run checks that no price is 0.00. If one is, it writes no book for anyone. Every run also
 checks that the books' folder has the group, mode and access list of the empty one that it replaces.
 
@@ -190,12 +199,13 @@ checks that the books' folder has the group, mode and access list of the empty o
 test/model.py compares the written pages with a slow model of the rules, for each day and quantity:
 the prices, the margins, which reasons are given and how they're merged, and each cell's heading.
 It works out each day from a catalog with that day's figures. It also compares the warnings of names
-and the changes that are out of range, and checks that the books are the same without the changes of
+and of files and the changes that are out of range, and checks that the books are the same without the changes of
 cost, that a shop that doesn't round has the same pages whether or not others do, and that each page is
 headed with its own shop's name and id.
 test/access.py gives the program 400 folders with made-up groups, modes and access lists, and works out
 who can read the books by a model of Linux's rules. It doesn't read them as another user.
-test/links.sh checks that a broken link isn't taken for having no changes.csv.
+test/links.sh checks that a broken link isn't taken for having no changes.csv, and that a good one's
+file counts as read.
 test/size.sh writes a year's books for 100 customers and 2,000 products, in about 12 seconds.
 test/growth.py checks that the time keeps in step with the numbers of customers, products and
 changes. A change for a category or for everything takes time and memory for each product that it

@@ -71,16 +71,32 @@ claim before warn_of_labels(seller) {
     and warn_of_losses returned _
 }
 
-fn load(folder: Path) -> Wholesaler {
-  input.read(
-    file => io.read_text("{folder}/{file}"),
-    file => read_if_any("{folder}/{file}"),
+// Nor are unread files, whose warnings come last.
+claim never uses unread_files except [warn_of_unread_files]
+claim before warn_of_unread_files(_, _) { write_books returned _ and warn_of_labels returned _ }
+
+// Adds the name of each file that it reads to `names_read`.
+fn load(folder: Path, edit names_read: List<Text>) -> Wholesaler {
+  var optional_names = List<Text>()  // Two closures can't edit one list.
+  seller = input.read(
+    file => {
+      names_read.push(file)
+      io.read_text("{folder}/{file}")
+    },
+    file => {
+      text = try read_if_any("{folder}/{file}")
+      optional_names.push(file)
+      text
+    },
   ) catch e {
     fail match e {
       BadSheet(bad) => Failure.bad_input(bad.problems.join("\n"))
       io.Error(cause) => Failure.cannot_read(cause.unquoted())
     }
   }
+
+  names_read.append(optional_names)
+  seller
 }
 
 // A broken link isn't taken for no file, since the books would silently have the old prices.
@@ -268,10 +284,7 @@ fn warn_of_label(label: Label, holders: [Text]) {
   }
 
   others = if holders.size > 1 { " and {holders.size - 1} more" } else { "" }
-
-  // A cell may hold a line break, which this escapes.
-  line = system.unquoted_line("warning: no deal names {named}, given to {holders[0]}{others}")
-  io.print_error("{line}")
+  warn("no deal names {named}, given to {holders[0]}{others}")
 }
 
 fn warn_of_labels(seller: Wholesaler) {
@@ -289,6 +302,38 @@ fn warn_of_labels(seller: Wholesaler) {
   for label, holders in labels.without_deals(seller) { warn_of_label(label, holders) }
 }
 
+// The CSV files that are directly in the folder and weren't read, in the order of their bytes.
+fn unread_files(folder: Path, names_read: [Text]) -> List<Text> {
+  // A file may have been read under another name, through a link or on a disk that ignores case.
+  files_read = names_read.flat_map(
+    name => [false, true].filter_map(follow => file_details.metadata("{folder}/{name}", follow))
+  )
+
+  io.list_names(folder)
+    .filter(name => name.lower_ascii().ends_with(".csv") and not name.starts_with("."))
+    .filter(name => {
+      if names_read.has(name) { return false }
+      found = file_details.metadata("{folder}/{name}", follow: false) else return false
+      found.kind is not :folder and not files_read.any(file => file.is_same_file(found))
+    })
+    .sorted_by(name => system.raw_name_bytes(name))
+}
+
+// A misnamed changes.csv would leave the old prices in the books.
+fn warn_of_unread_files(folder: Path, names_read: [Text]) {
+  names = unread_files(folder, names_read) catch e {
+    warn("can't look for files that weren't read: {e.unquoted()}")
+    return
+  }
+
+  for name in names { warn("the file \"{name}\" wasn't read") }
+}
+
+// A cell or a file's name may hold a line break, which this escapes.
+fn warn(message: Str) {
+  io.print_error("{system.unquoted_line("warning: {message}")}")
+}
+
 fn run(options: Options) {
   // The warnings are for the books that were written.
   claim if succeeds { warn_of_losses called }
@@ -296,12 +341,14 @@ fn run(options: Options) {
     any write_books(_, _, written, _) returned counts { written == customers and counts == losses }
   }
 
-  seller = load(options.folder.path())
+  var names_read = List<Text>()
+  seller = load(options.folder.path(), edit names_read)
   days = Span { first: options.from.day_number(), last: options.to.day_number() }
   customers = choose(seller.customers, options.customers)
   losses = write_books(options.out, seller, customers, days)
   warn_of_losses(customers, losses)
   warn_of_labels(seller)
+  warn_of_unread_files(options.folder.path(), names_read)
   Console.print(
     "Wrote books for {customers.size.with_noun("customer", "customers")} to {options.out.text()}"
   )
@@ -311,6 +358,7 @@ fn main() -> u8 {
   // Given valid options, it returns 0 just if the books were written.
   claim if cli.read<Options>(_, _, _, _, _) returned _ { (result == 0) == (write_books returned _) }
   claim not write_books returned _ or warn_of_labels.calls.size == 1
+  claim not write_books returned _ or warn_of_unread_files.calls.size == 1
 
   options = cli.read<Options>("price-books") catch e { return cli.report(e) }
   run(options) catch failure {

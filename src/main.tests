@@ -637,6 +637,31 @@ test "warnings of unread files come last, and skip hidden files and other folder
   })
 }
 
+test "a folder that can't be listed still gets its books" with scenarios {
+  with_tool(() => {
+    write_catalog("BEANS,Black beans,,12,14.00,20.00")
+    write_file("in/Changes.csv", increase)
+    main_host().edit_disk(disk => with Fs, Disk, FileInfo, FileControl = edit disk {
+      file_details.chmod("in", 0o300) catch e { panic("{e}") }
+    })
+
+    expect run_for("ann,Ann,") == CommandResult {
+      stdout: wrote_one,
+      stderr: "warning: can't look for files that weren't read: in: access is denied\n",
+    }
+
+    expect read_file("out/customers/ann.html") is not none
+  })
+}
+
+test "a run that fails warns of no files" with scenarios {
+  with_tool(() => {
+    write_file("data/Changes.csv", increase)
+    expect run_command("{quarter} --out data").stderr
+      == "can't write data: it already exists. --out has to be a new or empty folder\n"
+  })
+}
+
 type Stem = changes | catalog | discounts | notes
 type Capitals = lower | upper | first
 
