@@ -860,3 +860,39 @@ test "a shop whose rounding leaves nothing to pay can be left out" with scenario
     expect rows_of("out/customers/luna.html")[0].ends_with("| 0.99")
   })
 }
+
+const differs = "only in capitals, or in how an accent was typed"
+
+test "another spelling of a kind is a bad row, with no advice to add one" with scenarios {
+  (more_discounts, kinds, problems): (Str, Str, List<Text>) = each(
+    (
+      "",
+      "contract + promotion\nPromotion",
+      ["combinations.csv: line 3: kind \"Promotion\" differs from \"promotion\" {differs}\n"],
+    ),
+    (
+      "P-2,Contract,everyone,BEANS,2,",
+      "promotion",
+      [
+        "discounts.csv: line 3: kind \"Promotion\" differs from \"promotion\" {differs}\n",
+        "discounts.csv: line 4: kind \"Contract\" differs from \"contract\" {differs}\n",
+      ],
+    ),
+  )
+
+  with_tool(() => {
+    write_catalog("BEANS,Black beans,,12,14.00,20.00")
+    write_file("in/contracts.csv", "id,customer,product,price\nC-1,ann,BEANS,19.00")
+    write_file(
+      "in/discounts.csv",
+      """
+        id,kind,group,product,percent_off,to
+        P-0,promotion,everyone,BEANS,5,2026-12-31
+        P-1,Promotion,everyone,BEANS,10,
+        {more_discounts}
+        """,
+    )
+    write_file("in/combinations.csv", "kinds\n{kinds}")
+    expect run_for("ann,Ann,") == CommandResult { exit_code: 1, stderr: problems.join("") }
+  })
+}
