@@ -80,6 +80,10 @@ pub fn read<E>(
     }
   }
 
+  claim if succeeds {
+    every deal in result.deals.all { combines_as_it_reads(deal, result.combinations) }
+  }
+
   var (products, costs) = read_catalog(contents(catalog_layout.file))
   customers = read_customers(contents(customers_layout.file))
   combinations = read_combinations(contents(combinations_layout.file))
@@ -141,6 +145,14 @@ spec fn reaches_whole_category(deal: Deal, products: [Product]) -> Bool {
       wholesaler.is_about(deal, product)
     }
   }
+}
+
+// No deal is left out of a combination that seems to have its kind, or only seems to be a contract.
+spec fn combines_as_it_reads(deal: Deal, combinations: [Combination]) -> Bool {
+  (deal.kind == "contract" or not read_alike(deal.kind, "contract"))
+    and every combination in combinations {
+      every kind in combination.kinds { kind == deal.kind or not read_alike(kind, deal.kind) }
+    }
 }
 
 spec fn groups_have_one_spelling(customers: [Customer]) -> Bool {
