@@ -87,7 +87,9 @@
 - Warnings of unread files come last, in the order of the names' bytes, and are escaped as the others
   are. They skip folders, and names that begin with a dot. A file that was read through a link, or on a
   disk that ignores capitals, counts as read. If the data's folder can't be listed, one warning says so.
-- Two groups, or two categories, can't differ just in capitals or in how an accent was typed.
+- Two groups, two categories or two kinds can't differ just in capitals or in how an accent was typed.
+  The spelling that's read later is the bad row, and combinations.csv is read before discounts.csv.
+  `contract` counts as read before any file.
 - A customer's id names their files, so it only has A to Z, a to z, digits, - and _, and two can't
   differ just in case. It has at most 200 characters, even if `--customer` leaves them out. Deals may
   share an id, as the lines of one contract do.

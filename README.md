@@ -165,6 +165,8 @@ figures are the ones handed on to the books.
   with other capitals, or with an accent entered another way. This has two gaps. `Everyone` and
   `Everything` count as ordinary names, so a deal for one only reaches those that list it, with no
   warning. And in Turkish names, İ isn't known as the capital of i, nor I as that of ı.
+- Nor is a deal left out of a combination because its kind was typed in one of those ways, Turkish
+  aside, and no kind is another spelling of `contract`.
 
 **Names without a deal**
 - When books are written, each group and each category that no deal names gets one warning, except the

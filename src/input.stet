@@ -86,19 +86,21 @@ pub fn read<E>(
 
   var (products, costs) = read_catalog(contents(catalog_layout.file))
   customers = read_customers(contents(customers_layout.file))
-  combinations = read_combinations(contents(combinations_layout.file))
+  var (combinations, all_kinds) = read_combinations(contents(combinations_layout.file))
   names = Names.new(products, customers, combinations)
 
   var deals = List<Deal>()
   contracts_layout.each_row(contents(contracts_layout.file), row => {
-    invariant every deal in deals { names.knows(deal) }
+    invariant every deal in deals { names.knows(deal) and all_kinds.has(deal.kind) }
 
     deals.push(names.deal(row, contract_kind))
   })
 
   discounts_layout.each_row(contents(discounts_layout.file), row => {
-    invariant every deal in deals { names.knows(deal) }
+    invariant every deal in deals { names.knows(deal) and all_kinds.has(deal.kind) }
+    invariant has_kinds(all_kinds, combinations)
 
+    all_kinds.add(row.text("kind"))
     deals.push(names.deal(row, names.kind(row)))
   })
 
@@ -153,6 +155,12 @@ spec fn combines_as_it_reads(deal: Deal, combinations: [Combination]) -> Bool {
     and every combination in combinations {
       every kind in combination.kinds { kind == deal.kind or not read_alike(kind, deal.kind) }
     }
+}
+
+spec fn has_kinds(all_kinds: Spellings, combinations: [Combination]) -> Bool {
+  all_kinds.has(contract_kind) and every combination in combinations {
+    every kind in combination.kinds { all_kinds.has(kind) }
+  }
 }
 
 spec fn groups_have_one_spelling(customers: [Customer]) -> Bool {
@@ -256,23 +264,34 @@ fn round_to_of(row: Row) -> Increment {
   if row.get("round_to") is none { 0.01 } else { row.positive_amount("round_to") }
 }
 
-fn read_combinations(text: Str) -> List<Combination> {
+fn read_combinations(text: Str) -> (List<Combination>, Spellings) {
   claim if succeeds {
-    every combination in result { combination.kinds.all_distinct(kind => kind) }
+    every combination in result.0 { combination.kinds.all_distinct(kind => kind) }
   }
 
-  var combinations = List<Combination>()
+  claim if succeeds { has_kinds(result.1, result.0) }
+
+  var combinations = List<Combination>(), all_kinds = Spellings.new("kind", contract_kind)
   combinations_layout.each_row(text, row => {
+    invariant has_kinds(all_kinds, combinations)
+
     kinds = row.text("kinds").split('+').map(kind => Text(unicode.trim(kind)))
     if kinds.has("") {
       fail row.refusal("kinds", "needs a kind on each side of a +")
     }
 
     if Set.of(kinds).size < kinds.size { fail row.refusal("kinds", "has the same kind twice") }
+    for at, kind in kinds {
+      invariant has_kinds(all_kinds, combinations)
+      invariant every seen in kinds[..at] { all_kinds.has(seen) }
+
+      all_kinds.add(kind)
+    }
+
     combinations.push(Combination { kinds })
   })
 
-  combinations
+  (combinations, all_kinds)
 }
 
 // Whether a row takes a figure out of range is only known once all of them are read. So the
@@ -284,6 +303,8 @@ fn read_changes(
   edit costs: Map<Text, Timeline>,
 ) {
   proved require products.all_distinct(product => product.code)
+
+  claim if succeeds and have_own_costs(old products, old costs) { have_own_costs(products, costs) }
 
   // The file is only accepted if its changes were applied, and none of them was out of range.
   claim if succeeds {
@@ -388,7 +409,7 @@ spec fn Names.knows(self, deal: Deal) -> Bool {
 }
 
 fn Names.deal(self, row: Row, kind: Str) -> Deal {
-  claim if succeeds { @knows(result) }
+  claim if succeeds { @knows(result) and result.kind == kind }
 
   Deal {
     id: row.text("id"),

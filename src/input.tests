@@ -151,6 +151,25 @@ test "a group or a category can't be spelled two ways, since a deal would only r
   expect refusal("catalog.csv", "PEAS,Peas,6,1,2,cans\nTEA,Tea,6,1,2,Cafes") == "accepted"
 }
 
+test "a kind can't be spelled two ways either, and contract always is one" {
+  differs = "only in capitals, or in how an accent was typed"
+  expect refusal("combinations.csv", "r\u{e9}duction + re\u{301}duction")
+    == "kind \"re\u{301}duction\" differs from \"r\u{e9}duction\" {differs}"
+  expect refusal("combinations.csv", "promotion + CONTRACT")
+    == "kind \"CONTRACT\" differs from \"contract\" {differs}"
+
+  // Only the first spelling of a new kind gets the advice to add a row.
+  expect read_with(
+    "discounts.csv",
+    "R1,rebate,everyone,cans,1\nR2,Rebate,everyone,cans,1",
+  ) fails BadSheet {
+    problems: [
+      `discounts.csv: line 3: kind "rebate" isn't in combinations.csv. If it combines with nothing, give it a row of its own there`,
+      `discounts.csv: line 4: kind "Rebate" differs from "rebate" only in capitals, or in how an accent was typed`,
+    ],
+  }
+}
+
 test "a change is read as it's written" {
   found = read_with("changes.csv", "BEANS,,1970-01-03,30,,,-50%\n,everything,1970-01-02,,+2.5,10,")
   expect [0, 1, 2].map(day => found.products[0].list_price.look_up(day)) == [20.00, 20.50, 30.00]

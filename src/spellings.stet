@@ -1,5 +1,5 @@
-// Keeps a name to one spelling. Names are compared exactly, so a second spelling of a group or a
-// category would silently be left out of its deals.
+// Keeps a name to one spelling. Names are compared exactly, so a second spelling of a group, a
+// category or a kind would silently be left out of its deals or combinations.
 
 import unicode
 import ./sheets { BadRow }
@@ -10,7 +10,14 @@ pub spec fn read_alike(a: Str, b: Str) -> Bool { unicode.name_key(a) == unicode.
 // The names of one sort, such as "group", that have been read so far.
 pub type Spellings { sort: Text, by_key: Map<Text, Text> }
 
-pub fn Spellings.new(sort: Str) -> Spellings { Spellings { sort, by_key: Map() } }
+// A name that's `built_in` counts as read already.
+pub fn Spellings.new(sort: Str, built_in: Str? = none) -> Spellings {
+  claim if built_in is some(name) { result.has(name) }
+
+  var by_key = Map<Text, Text>()
+  if built_in is some(name) { by_key[unicode.name_key(name)] = name }
+  Spellings { sort, by_key }
+}
 
 pub spec fn Spellings.has(self, name: Str) -> Bool {
   @by_key.get(unicode.name_key(name)) is some(first) and first == name
