@@ -896,3 +896,39 @@ test "another spelling of a kind is a bad row, with no advice to add one" with s
     expect run_for("ann,Ann,") == CommandResult { exit_code: 1, stderr: problems.join("") }
   })
 }
+
+test "another spelling of everyone or everything is a bad row" with scenarios {
+  (category, groups, deals, problems): (Str, Str, Str, List<Text>) = each(
+    (
+      "",
+      "Everyone",
+      "C-1,,everyone,BEANS,,19.00,\nC-2,,Everyone,BEANS,,18.00,",
+      [`customers.csv: line 2: group "Everyone" differs from "everyone"`],
+    ),
+    (
+      "Everything",
+      "",
+      "C-1,ann,,,Everything,,10",
+      [`catalog.csv: line 3: category "Everything" differs from "everything"`],
+    ),
+    (
+      "",
+      "",
+      "C-1,,EVERYONE,,everything,,5\nC-2,,everyone,,Everything,,10",
+      [
+        `contracts.csv: line 2: group "EVERYONE" differs from "everyone"`,
+        `contracts.csv: line 3: category "Everything" differs from "everything"`,
+      ],
+    ),
+  )
+
+  with_tool(() => {
+    write_catalog("BEANS,Black beans,,12,14.00,20.00\nPEAS,Peas,{category},12,14.00,20.00")
+    write_file("in/customers.csv", "customer,name,groups\nann,Ann,{groups}\nbo,Bo,")
+    write_file("in/contracts.csv", "id,customer,group,product,category,price,percent_off\n{deals}")
+    expect run_command("in --from 2027-01-01 --to 2027-03-31 --out out") == CommandResult {
+      exit_code: 1,
+      stderr: problems.map(problem => "{problem} {differs}\n").join(""),
+    }
+  })
+}
