@@ -129,13 +129,13 @@ spec fn have_short_ids(customers: [Customer]) -> Bool {
   every customer in customers { customer.id.size <= 200 }
 }
 
-// No customer who seems to be in the deal's group misses out on it.
+// No customer who seems to be in the deal's group misses out on it. All of them are in `everyone`.
 spec fn reaches_whole_group(deal: Deal, customers: [Customer]) -> Bool {
   :group(named) = deal.audience else return true
   every customer in customers {
-    every group in customer.groups {
-      if read_alike(group, named) { wholesaler.is_meant_for(deal, customer) }
-    }
+    seems_in = read_alike(named, "everyone")
+      or any group in customer.groups { read_alike(group, named) }
+    if seems_in { wholesaler.is_meant_for(deal, customer) }
   }
 }
 
@@ -143,9 +143,9 @@ spec fn reaches_whole_group(deal: Deal, customers: [Customer]) -> Bool {
 spec fn reaches_whole_category(deal: Deal, products: [Product]) -> Bool {
   :category(named) = deal.scope else return true
   every product in products {
-    if product.category is some(category) and read_alike(category, named) {
-      wholesaler.is_about(deal, product)
-    }
+    seems_in = read_alike(named, "everything")
+      or (product.category is some(category) and read_alike(category, named))
+    if seems_in { wholesaler.is_about(deal, product) }
   }
 }
 

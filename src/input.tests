@@ -170,6 +170,30 @@ test "a kind can't be spelled two ways either, and contract always is one" {
   }
 }
 
+test "wherever a built-in name can be typed, it's refused in any other capitals" (capitals: u16) {
+  (file, sort, name, row): (Str, Str, Str, Str) = each(
+    ("customers.csv", "group", "everyone", "bo,Bo,north;?"),
+    ("contracts.csv", "group", "everyone", "C1,,?,BEANS,,18,,,,,"),
+    ("discounts.csv", "group", "everyone", "P2,promotion,?,cans,1"),
+    ("catalog.csv", "category", "everything", "PEAS,Peas,6,1,2,?"),
+    ("contracts.csv", "category", "everything", "C1,ann,,,?,18,,,,,"),
+    ("discounts.csv", "category", "everything", "P2,promotion,north,?,1"),
+    ("changes.csv", "category", "everything", ",?,2027-03-01,21,,,"),
+    ("combinations.csv", "kind", "contract", "promotion + ?"),
+    ("discounts.csv", "kind", "contract", "P2,?,north,cans,1"),
+  )
+
+  var typed = ""
+  for at in 0..name.size {
+    letter = name[at..at + 1]
+    if (capitals >> at) & 1 == 1 { typed.add(letter.upper_ascii()) } else { typed.add(letter) }
+  }
+
+  if typed == name { return }
+  expect refusal(file, row.replace("?", typed))
+    == "{sort} \"{typed}\" differs from \"{name}\" only in capitals, or in how an accent was typed"
+}
+
 test "a change is read as it's written" {
   found = read_with("changes.csv", "BEANS,,1970-01-03,30,,,-50%\n,everything,1970-01-02,,+2.5,10,")
   expect [0, 1, 2].map(day => found.products[0].list_price.look_up(day)) == [20.00, 20.50, 30.00]
