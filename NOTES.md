@@ -27,6 +27,8 @@
 15. Every book says whose it is, and no two shops' headings are the same.
 16. When books are written, the wholesaler is warned once of each CSV file in the data's folder that
     wasn't read. That never changes a book, whether it's written, or the exit code.
+17. Nobody misses a deal because its group, category or kind was typed with other capitals, Turkish
+    ones aside.
 
 ## Other rules
 - Every book lists the whole catalog, in its order. Amounts have no currency sign.
@@ -89,7 +91,8 @@
   disk that ignores capitals, counts as read. If the data's folder can't be listed, one warning says so.
 - Two groups, two categories or two kinds can't differ just in capitals or in how an accent was typed.
   The spelling that's read later is the bad row, and combinations.csv is read before discounts.csv.
-  `contract` counts as read before any file.
+  The group `everyone`, the category `everything` and the kind `contract` count as read before any
+  file, so another spelling of one is bad wherever it is.
 - A customer's id names their files, so it only has A to Z, a to z, digits, - and _, and two can't
   differ just in case. It has at most 200 characters, even if `--customer` leaves them out. Deals may
   share an id, as the lines of one contract do.

@@ -162,9 +162,8 @@ figures are the ones handed on to the books.
 - In data that's accepted, no customer's id has more than 200 characters, so no page's name is longer
   than the 255 bytes that a disk usually allows.
 - In data that's accepted, no customer or product misses a deal because its group or category was typed
-  with other capitals, or with an accent entered another way. This has two gaps. `Everyone` and
-  `Everything` count as ordinary names, so a deal for one only reaches those that list it, with no
-  warning. And in Turkish names, İ isn't known as the capital of i, nor I as that of ı.
+  with other capitals, or with an accent entered another way. That includes `everyone` and
+  `everything`. But in Turkish names, İ isn't known as the capital of i, nor I as that of ı.
 - Nor is a deal left out of a combination because its kind was typed in one of those ways, Turkish
   aside, and no kind is another spelling of `contract`.
 

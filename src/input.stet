@@ -86,24 +86,11 @@ pub fn read<E>(
 
   var (products, costs) = read_catalog(contents(catalog_layout.file))
   customers = read_customers(contents(customers_layout.file))
-  var (combinations, all_kinds) = read_combinations(contents(combinations_layout.file))
+  (combinations, all_kinds) = read_combinations(contents(combinations_layout.file))
   names = Names.new(products, customers, combinations)
 
-  var deals = List<Deal>()
-  contracts_layout.each_row(contents(contracts_layout.file), row => {
-    invariant every deal in deals { names.knows(deal) and all_kinds.has(deal.kind) }
-
-    deals.push(names.deal(row, contract_kind))
-  })
-
-  discounts_layout.each_row(contents(discounts_layout.file), row => {
-    invariant every deal in deals { names.knows(deal) and all_kinds.has(deal.kind) }
-    invariant has_kinds(all_kinds, combinations)
-
-    all_kinds.add(row.text("kind"))
-    deals.push(names.deal(row, names.kind(row)))
-  })
-
+  deals = read_contracts(contents(contracts_layout.file), names)
+    + read_discounts(contents(discounts_layout.file), names, all_kinds)
   names.check_kinds_are_used(deals)
   if contents_if_any(changes_layout.file) is some(text) {
     read_changes(text, names, edit products, edit costs)
@@ -189,7 +176,7 @@ fn read_catalog(text: Str) -> (List<Product>, Map<Text, Timeline>) {
 
   var products = List<Product>()
   var costs = Map<Text, Timeline>()
-  var categories = Spellings.new("category")
+  var categories = Spellings.new("category", every_product)
   catalog_layout.each_row(text, row => {
     invariant every product in products {
       if product.category is some(category) { categories.has(category) }
@@ -222,7 +209,9 @@ fn read_customers(text: Str) -> List<Customer> {
   claim if succeeds { have_own_files(result) and have_short_ids(result) }
   claim if succeeds { groups_have_one_spelling(result) }
 
-  var customers = List<Customer>(), file_names = Set<Text>(), all_groups = Spellings.new("group")
+  var customers = List<Customer>()
+  var file_names = Set<Text>()
+  var all_groups = Spellings.new("group", every_customer)
   customers_layout.each_row(text, row => {
     invariant every customer in customers { file_names.has(customer.id.lower_ascii()) }
     invariant every customer in customers {
@@ -292,6 +281,38 @@ fn read_combinations(text: Str) -> (List<Combination>, Spellings) {
   })
 
   (combinations, all_kinds)
+}
+
+fn read_contracts(text: Str, names: Names) -> List<Deal> {
+  claim if succeeds {
+    every deal in result { names.knows(deal) and deal.kind == contract_kind }
+  }
+
+  var deals = List<Deal>()
+  contracts_layout.each_row(text, row => {
+    invariant every deal in deals { names.knows(deal) and deal.kind == contract_kind }
+
+    deals.push(names.deal(row, contract_kind))
+  })
+
+  deals
+}
+
+fn read_discounts(text: Str, names: Names, take all_kinds: Spellings) -> List<Deal> {
+  claim if succeeds {
+    every deal in result { names.knows(deal) and names.kinds.has(deal.kind) }
+  }
+
+  var deals = List<Deal>()
+  discounts_layout.each_row(text, row => {
+    invariant every deal in deals { names.knows(deal) and names.kinds.has(deal.kind) }
+
+    // This comes first, so that a second spelling isn't advised to get a row of its own.
+    all_kinds.add(row.text("kind"))
+    deals.push(names.deal(row, names.kind(row)))
+  })
+
+  deals
 }
 
 // Whether a row takes a figure out of range is only known once all of them are read. So the
@@ -388,6 +409,12 @@ fn Names.new(products: [Product], customers: [Customer], combinations: [Combinat
     }
   }
 
+  claim every kind: Text {
+    if result.kinds.has(kind) {
+      any combination in combinations { combination.kinds.has(kind) }
+    }
+  }
+
   var names = Names { audiences: Set(), scopes: Set(), kinds: Set() }
   for customer in customers {
     names.audiences.add(:customer(customer.id))
@@ -406,6 +433,8 @@ fn Names.new(products: [Product], customers: [Customer], combinations: [Combinat
 spec fn Names.knows(self, deal: Deal) -> Bool {
   (deal.audience is :everyone or @audiences.has(deal.audience))
     and (deal.scope is :everything or @scopes.has(deal.scope))
+    and not (deal.audience is :group(group) and read_alike(group, every_customer))
+    and not (deal.scope is :category(category) and read_alike(category, every_product))
 }
 
 fn Names.deal(self, row: Row, kind: Str) -> Deal {
@@ -444,7 +473,10 @@ fn Names.check_kinds_are_used(self, deals: [Deal]) {
 fn Names.audience(self, row: Row) -> Audience {
   column = row.required_choice(["customer", "group"])
   name = row.text(column)
-  if column == "group" and name == every_customer { return :everyone }
+  if column == "group" {
+    if name == every_customer { return :everyone }
+    spellings.check_against(column, name, every_customer)
+  }
 
   audience: Audience = if column == "group" { :group(name) } else { :customer(name) }
   if not @audiences.has(audience) { fail row.refusal(column, "isn't in customers.csv") }
@@ -454,7 +486,10 @@ fn Names.audience(self, row: Row) -> Audience {
 fn Names.scope(self, row: Row) -> Scope {
   column = row.required_choice(["product", "category"])
   name = row.text(column)
-  if column == "category" and name == every_product { return :everything }
+  if column == "category" {
+    if name == every_product { return :everything }
+    spellings.check_against(column, name, every_product)
+  }
 
   scope: Scope = if column == "category" { :category(name) } else { :product(name) }
   if not @scopes.has(scope) { fail row.refusal(column, "isn't in catalog.csv") }

@@ -10,12 +10,12 @@ pub spec fn read_alike(a: Str, b: Str) -> Bool { unicode.name_key(a) == unicode.
 // The names of one sort, such as "group", that have been read so far.
 pub type Spellings { sort: Text, by_key: Map<Text, Text> }
 
-// A name that's `built_in` counts as read already.
-pub fn Spellings.new(sort: Str, built_in: Str? = none) -> Spellings {
-  claim if built_in is some(name) { result.has(name) }
+// Each sort has a name that's built in, such as "everyone", which counts as read already.
+pub fn Spellings.new(sort: Str, built_in: Str) -> Spellings {
+  claim result.has(built_in)
 
   var by_key = Map<Text, Text>()
-  if built_in is some(name) { by_key[unicode.name_key(name)] = name }
+  by_key[unicode.name_key(built_in)] = built_in
   Spellings { sort, by_key }
 }
 
@@ -30,8 +30,19 @@ pub fn Spellings.add(edit self, name: Str) {
   }
 
   first = @by_key.get_or_insert(unicode.name_key(name), name)
-  if first != name {
-    reason = "only in capitals, or in how an accent was typed"
-    fail BadRow { message: "{@sort} \"{name}\" differs from \"{first}\" {reason}" }
+  if first != name { fail refusal(@sort, name, first) }
+}
+
+// Refuses another spelling of the built-in name, where a row can only refer to names.
+pub fn check_against(sort: Str, name: Str, built_in: Str) {
+  claim fails == (name != built_in and read_alike(name, built_in))
+
+  if name != built_in and unicode.name_key(name) == unicode.name_key(built_in) {
+    fail refusal(sort, name, built_in)
   }
+}
+
+fn refusal(sort: Str, name: Str, first: Str) -> BadRow {
+  reason = "only in capitals, or in how an accent was typed"
+  BadRow { message: "{sort} \"{name}\" differs from \"{first}\" {reason}" }
 }
