@@ -1,10 +1,5 @@
 # Notes
 
-## Open question
-- What should a shop pay for a case that costs less than its `round_to`, such as 0.80 with 1.00?
-  Rounding down gives 0.00, which breaks rule 6, and any other price breaks rule 12. So for now that
-  book is refused, as it is when discounts leave nothing to pay, and the run writes none.
-
 ## Rules that must always hold
 1. A printed price is what the rules give, to the cent, on every day and for every quantity that it's
    printed for.
@@ -101,7 +96,8 @@
   decimals. A deal's is above 0 and below 100, and a change's is above -100.
 - Spaces of any kind around a cell or a name in a list, capitals in a column's name and rows with only
   a note are ignored. But a space outside a cell's quotes isn't CSV, and is refused.
-- A run lists the bad rows of the first file that has any, and stops there. changes.csv is read last.
+- A run lists the bad rows of the first file that has any, and stops there. The list may stop at a row
+  that isn't CSV or has the wrong number of cells. changes.csv is read last.
 - A changes.csv that's there but can't be read, such as a broken link, stops the run as any other
   file does.
 - A data file can't be a link that leads out of its folder.

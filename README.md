@@ -178,7 +178,7 @@ figures are the ones handed on to the books.
 
 **Unread files**
 - They're looked for once in each run that writes its books, after those are written and the other
-  warnings are given, and in no other run. That never changes the exit code. Finding them, and their
+  warnings are given, and in no other run. Such a run still exits with 0. Finding them, and their
   warnings' text and order, are only tested.
 
 Every run checks that no price is 0.00. If one is, it writes no book for anyone. Every run also
@@ -200,9 +200,9 @@ checks that the books' folder has the group, mode and access list of the empty o
 test/model.py compares the written pages with a slow model of the rules, for each day and quantity:
 the prices, the margins, which reasons are given and how they're merged, and each cell's heading.
 It works out each day from a catalog with that day's figures. It also compares the warnings of names
-and of files and the changes that are out of range, and checks that the books are the same without the changes of
-cost, that a shop that doesn't round has the same pages whether or not others do, and that each page is
-headed with its own shop's name and id.
+and of unread files, and the changes that are out of range. It checks that the books are the same
+without the changes of cost, that a shop that doesn't round has the same pages whether or not others
+do, and that each page is headed with its own shop's name and id.
 test/access.py gives the program 400 folders with made-up groups, modes and access lists, and works out
 who can read the books by a model of Linux's rules. It doesn't read them as another user.
 test/links.sh checks that a broken link isn't taken for having no changes.csv, and that a good one's
