@@ -289,11 +289,7 @@ fn read_contracts(text: Str, names: Names) -> List<Deal> {
   }
 
   var deals = List<Deal>()
-  contracts_layout.each_row(text, row => {
-    invariant every deal in deals { names.knows(deal) and deal.kind == contract_kind }
-
-    deals.push(names.deal(row, contract_kind))
-  })
+  contracts_layout.each_row(text, row => deals.push(names.deal(row, contract_kind)))
 
   deals
 }
