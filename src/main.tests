@@ -6,11 +6,40 @@ import server/scenarios {
 import system { Disk, Fs }
 import unix { FileControl, FileInfo }
 
-const catalog: [u8] = embed "../example/catalog.csv"
-const customers: [u8] = embed "../example/customers.csv"
-const contracts: [u8] = embed "../example/contracts.csv"
-const discounts: [u8] = embed "../example/discounts.csv"
-const combinations: [u8] = embed "../example/combinations.csv"
+// The text of each file in in/. Unless a test says otherwise, Ann buys beans and there are no
+// deals.
+pub data Files {
+  catalog: Text = "product,name,case_size,cost,list_price\nBEANS,Black beans,12,14.00,20.00\n",
+  customers: Text = "customer,name\nann,Ann\n",
+  contracts: Text = "id\n",
+  discounts: Text = "id,kind\n",
+  combinations: Text = "kinds\n",
+  changes: Text? = none,
+}
+
+const catalog: Str = embed "../example/catalog.csv"
+const customers: Str = embed "../example/customers.csv"
+const contracts: Str = embed "../example/contracts.csv"
+const discounts: Str = embed "../example/discounts.csv"
+const combinations: Str = embed "../example/combinations.csv"
+
+pub const example = Files { catalog, customers, contracts, discounts, combinations }
+
+pub const first_quarter = "in --from 2027-01-01 --to 2027-03-31"
+
+// Inside the scene, `run_command` runs the real main on a simulated machine that has these files.
+pub fn with_files(files: Files, scene: fn()) {
+  var on_disk: List<(Str, [u8])> = [
+    ("in/catalog.csv", files.catalog.bytes),
+    ("in/customers.csv", files.customers.bytes),
+    ("in/contracts.csv", files.contracts.bytes),
+    ("in/discounts.csv", files.discounts.bytes),
+    ("in/combinations.csv", files.combinations.bytes),
+  ]
+
+  if files.changes is some(changes) { on_disk.push(("in/changes.csv", changes.bytes)) }
+  scenarios.run(main, autostart: false, files: on_disk, scene)
+}
 
 const quarter = "data --from 2027-01-01 --to 2027-03-31"
 
@@ -31,89 +60,11 @@ fn append(file: Str, rows: Str) {
 }
 
 // The rows of a page's table, with a bar between cells and a space in place of other tags.
-fn rows_of(file: Str) -> List<Text> {
+pub fn rows_of(file: Str) -> List<Text> {
   page = read_file(file) else panic("{file} is missing")
   page.lines().filter(line => line.starts_with("<tr>")).map(line => {
     cells = line.replace("</td><td", "|<td").replace("</th><td", "|<td").replace("|<td", " | <td")
     cells.split('<').map(part => part.cut('>').1 else "").join(" ").words().list().join(" ")
-  })
-}
-
-test "each customer gets a book of their own prices" with scenarios {
-  with_tool(() => {
-    expect run_command("{quarter} --out books") == CommandResult {
-      stdout: "Wrote books for 2 customers to books\n",
-      stderr: "warning: luna can buy 1 product below cost\n",
-    }
-
-    expect rows_of("books/customers/corner.html")[..6] == [
-      "Black beans, 400 g BEANS, case of 12 | 1 Jan 2027 – 31 Jan 2027 | 1–41 | 18.00",
-      "42 or more | 17.60",
-      "1 Feb 2027 – 28 Feb 2027 | 1–41 | 17.00",
-      "42 or more | 16.60",
-      "1 Mar 2027 – 31 Mar 2027 | 1–41 | 18.00",
-      "42 or more | 17.60",
-    ]
-
-    expect rows_of("books/customers/luna.html").last_items(2) == [
-      "Olive oil, 1 l OIL, case of 6 | 1 Jan 2027 – 28 Feb 2027 | 1 or more | 43.00",
-      "1 Mar 2027 – 31 Mar 2027 | 1 or more | 38.70",
-    ]
-  })
-}
-
-test "the representative's copy adds margins and reasons to the same rows" with scenarios {
-  with_tool(() => {
-    expect run_command("{quarter} --out books").exit_code == 0
-    rows = rows_of("books/representatives/corner.confidential.html")
-    customer_rows = rows_of("books/customers/corner.html")
-    expect rows.size == customer_rows.size
-    for at, row in rows { expect row.starts_with("{customer_rows[at]} | ") }
-
-    expect rows[1]
-      == "42 or more | 17.60 | 14.00 | 3.60 | 20.5% | List 20.00 → 17.60 (quantity CANS-PALLET, 12% off)"
-    expect rows[2]
-      == [
-        "1 Feb 2027 – 28 Feb 2027 | 1–41 | 17.00 | 14.00 | 3.00 | 17.6% |",
-        "1 Feb 2027 – 14 Feb 2027: List 20.00 → 18.00 (contract C-101) → 17.00 (promotion WINTER, 1.00 off)",
-        "15 Feb 2027 – 28 Feb 2027: List 20.00 → 18.00 (contract C-101) → 17.00 (promotion BEAN-DAYS, 1.00 off)",
-      ].join(" ")
-    expect rows_of("books/representatives/luna.confidential.html").last()
-      == "1 Mar 2027 – 31 Mar 2027 | 1 or more | 38.70 | 41.00 | -2.30 below cost | -5.9% | List 54.00 → 43.00 (contract C-102) → 38.70 (promotion NEW-OIL, 10% off)"
-  })
-}
-
-test "two shops with one name are told apart by their ids" with scenarios {
-  with_tool(() => {
-    write_catalog("BEANS,Black beans,,12,14.00,20.00")
-    write_file("in/contracts.csv", "id,customer,product,price\nC-1,north,BEANS,18.00")
-    expect run_for("north,Corner Market,\nsouth,Corner Market,")
-      == CommandResult { stdout: "Wrote books for 2 customers to out\n" }
-
-    for id in ["north", "south"] {
-      for (file, copy_name) in [
-        ("customers/{id}.html", "Price book"),
-        ("representatives/{id}.confidential.html", "Representative&#39;s copy"),
-      ] {
-        page = read_file("out/{file}") else panic("{file} is missing")
-        expect page.contains("<title>{copy_name} for Corner Market ({id})</title>")
-        expect page.contains("<h1>{copy_name} for Corner Market ({id})</h1>")
-      }
-    }
-  })
-}
-
-test "costs and other customers' deals don't change a byte of a book" with scenarios {
-  with_tool(() => {
-    expect run_command("{quarter} --out before").exit_code == 0
-    write_file("data/catalog.csv", catalog.replace("14.00", "19.99"))
-    append(
-      "data/contracts.csv",
-      "SECRET,luna,,BEANS,15.00,2027-01-20,2027-02-05\nCAFES,,cafes,TOMATO,21.00,,\n",
-    )
-    expect run_command("{quarter} --out after").exit_code == 0
-    expect read_file("after/customers/corner.html") == read_file("before/customers/corner.html")
-    expect read_file("after/customers/luna.html") != read_file("before/customers/luna.html")
   })
 }
 
@@ -205,7 +156,7 @@ test "a folder that's in use is left alone" with scenarios {
       stderr: "can't write data: it already exists. --out has to be a new or empty folder\n",
     }
 
-    expect read_file("data/catalog.csv") == catalog.utf8()
+    expect read_file("data/catalog.csv") == catalog
   })
 }
 
