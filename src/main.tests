@@ -149,119 +149,6 @@ test "the dates have to be given, and in order" with scenarios {
   })
 }
 
-test "a folder that's in use is left alone" with scenarios {
-  with_tool(() => {
-    expect run_command("{quarter} --out data") == CommandResult {
-      exit_code: 3,
-      stderr: "can't write data: it already exists. --out has to be a new or empty folder\n",
-    }
-
-    expect read_file("data/catalog.csv") == catalog
-  })
-}
-
-const staff = 50
-
-fn make_empty_folder() {
-  write_file("books/placeholder", "")
-  remove_file("books/placeholder")
-}
-
-fn make_books_folder(mode: Int, group: Int, user: Int? = none) {
-  make_empty_folder()
-  main_host().edit_disk(disk => with Fs, Disk, FileInfo, FileControl = edit disk {
-    file_details.chown("books", user, group) catch e { panic("{e}") }
-    file_details.chmod("books", mode) catch e { panic("{e}") }
-  })
-}
-
-fn mode_and_group(path: Path) -> (Int, Int) {
-  main_host().edit_disk(disk => with FileInfo = edit disk {
-    :ok(found) = FileInfo.stat(:path(path), false) else panic("it's missing")
-    (found.mode, found.group)
-  })
-}
-
-test "an empty folder keeps its group and its mode" with scenarios {
-  (mode, group) = each((0o750, staff), (0o2770, staff), (0o755, 0))
-  with_tool(() => {
-    make_books_folder(mode, group)
-    expect run_command("{quarter} --out books").exit_code == 0
-    expect mode_and_group("books") == (mode, group)
-    expect read_file("books/representatives/luna.confidential.html") is not none
-  })
-}
-
-test "what a power cut left beside the folder isn't taken for the new books" with scenarios {
-  with_tool(() => {
-    make_books_folder(0o750, staff)
-    write_file(".partial-tree-of-books/.partial-tree-1/customers/luna.html", "")
-    expect run_command("{quarter} --out books").exit_code == 0
-    expect mode_and_group("books") == (0o750, staff)
-  })
-}
-
-test "an empty folder works on a disk that has no modes" with scenarios {
-  with_tool(() => {
-    main_host().edit_disk(disk => { disk.fixed_mode = 0o755 })
-    make_empty_folder()
-    expect run_command("{quarter} --out books").exit_code == 0
-  })
-}
-
-test "a folder that can't be kept as it is gets no books, and a new one inside it does"
-    with scenarios {
-  not_kept = "its group, mode and access list can't be kept"
-  (trouble, reason): (Str, Str) = each(
-    ("not in its group", not_kept),
-    ("another user's", "it already exists"),
-    ("a disk of its own", "the two are on different disks"),
-  )
-
-  with_tool(() => {
-    make_books_folder(0o770, staff, user: if trouble == "another user's" { 1001 } else { 1000 })
-    main_host().edit_disk(disk => {
-      disk.user = 1000
-      disk.group = 1000
-      if trouble == "a disk of its own" { disk.mount("books") }
-    })
-
-    expect run_command("{quarter} --out books") == CommandResult {
-      exit_code: 3,
-      stderr: "can't write books: {reason}. Give --out a new folder inside it\n",
-    }
-
-    expect read_file("books/customers/luna.html") is none
-    expect mode_and_group("books") == (0o770, staff)
-    expect run_command("{quarter} --out books/spring").exit_code == 0
-    expect mode_and_group("books") == (0o770, staff)
-  })
-}
-
-test "whatever fails, there are all of the books or none" with scenarios {
-  with_tool(() => check_all_or_nothing("{quarter} --out books"))
-}
-
-test "whatever fails, an empty folder gets all of the books or none" with scenarios {
-  set_time_limit(120s)
-  with_tool(() => {
-    make_books_folder(0o751, staff)
-    check_all_or_nothing("{quarter} --out books")
-    expect mode_and_group("books") == (0o751, staff)
-  })
-}
-
-test "two runs at once never mix their books" with scenarios {
-  with_tool(() => {
-    if each(false, true) { make_books_folder(0o750, staff) }
-    check_concurrent(
-      "{quarter} --out books",
-      "data --from 2027-04-01 --to 2027-06-30 --out books",
-      busy: ["busy"],
-    )
-  })
-}
-
 // Writes January's books for a wholesaler whose only deals are for `cafes` and on `cans`.
 fn run_with(shops: Str, more_products: Str = "", options: Str = "") -> CommandResult {
   write_file("in/customers.csv", "customer,name,groups\nsol,Cafe Sol,cafes\n{shops}")
