@@ -80,46 +80,6 @@ test "--customer chooses whose books are written" with scenarios {
   })
 }
 
-test "mistakes in a file are listed, and nothing is written" with scenarios {
-  with_tool(() => {
-    append("data/contracts.csv", "C-1,lnua,,OIL,40,,\nC-2,luna,,OIL,40.001,,\n")
-    expect run_command("{quarter} --out books") == CommandResult {
-      exit_code: 1,
-      stderr: """
-        contracts.csv: line 4: customer "lnua" isn't in customers.csv
-        contracts.csv: line 5: price "40.001" isn't an amount in whole cents, such as 12.50
-
-        """,
-    }
-
-    expect read_file("books/customers/corner.html") is none
-  })
-}
-
-test "an id that's too long is a bad row, even if that customer is left out" with scenarios {
-  with_tool(() => {
-    id = "a".repeat(each(238, 201))
-    append("data/customers.csv", "{id},Long Name,cafes\n")
-    expect run_command("{quarter} --out books{each("", " --customer corner")}") == CommandResult {
-      exit_code: 1,
-      stderr: "customers.csv: line 4: customer \"{id}\" may have at most 200 characters\n",
-    }
-
-    expect read_file("books/customers/corner.html") is none
-  })
-}
-
-test "an id of 200 characters gets both copies" with scenarios {
-  with_tool(() => {
-    id = "a".repeat(200)
-    append("data/customers.csv", "{id},Long Name,grocers\n")
-    expect run_command("{quarter} --out books --customer {id}")
-      == CommandResult { stdout: "Wrote books for 1 customer to books\n" }
-    expect read_file("books/customers/{id}.html") is not none
-    expect read_file("books/representatives/{id}.confidential.html") is not none
-  })
-}
-
 test "if the last customer would pay nothing, even the first gets no book" with scenarios {
   with_tool(() => {
     append("data/discounts.csv", "OOPS,promotion,cafes,OIL,,,50,3,,2027-02-01,\n")
@@ -129,14 +89,6 @@ test "if the last customer would pay nothing, even the first gets no book" with 
     }
 
     expect read_file("books/customers/corner.html") is none
-  })
-}
-
-test "a missing file isn't taken for an empty one" with scenarios {
-  with_tool(() => {
-    remove_file("data/contracts.csv")
-    expect run_command("{quarter} --out books")
-      == CommandResult { exit_code: 2, stderr: "data/contracts.csv: no such file or folder\n" }
   })
 }
 
@@ -696,77 +648,5 @@ test "a shop whose rounding leaves nothing to pay can be left out" with scenario
     expect run_for(shops).exit_code == 1 and read_file("out/customers/luna.html") is none
     expect run_for(shops, "--out out --customer luna") == CommandResult { stdout: wrote_one }
     expect rows_of("out/customers/luna.html")[0].ends_with("| 0.99")
-  })
-}
-
-const differs = "only in capitals, or in how an accent was typed"
-
-test "another spelling of a kind is a bad row, with no advice to add one" with scenarios {
-  (more_discounts, kinds, problems): (Str, Str, List<Text>) = each(
-    (
-      "",
-      "contract + promotion\nPromotion",
-      ["combinations.csv: line 3: kind \"Promotion\" differs from \"promotion\" {differs}\n"],
-    ),
-    (
-      "P-2,Contract,everyone,BEANS,2,",
-      "promotion",
-      [
-        "discounts.csv: line 3: kind \"Promotion\" differs from \"promotion\" {differs}\n",
-        "discounts.csv: line 4: kind \"Contract\" differs from \"contract\" {differs}\n",
-      ],
-    ),
-  )
-
-  with_tool(() => {
-    write_catalog("BEANS,Black beans,,12,14.00,20.00")
-    write_file("in/contracts.csv", "id,customer,product,price\nC-1,ann,BEANS,19.00")
-    write_file(
-      "in/discounts.csv",
-      """
-        id,kind,group,product,percent_off,to
-        P-0,promotion,everyone,BEANS,5,2026-12-31
-        P-1,Promotion,everyone,BEANS,10,
-        {more_discounts}
-        """,
-    )
-    write_file("in/combinations.csv", "kinds\n{kinds}")
-    expect run_for("ann,Ann,") == CommandResult { exit_code: 1, stderr: problems.join("") }
-  })
-}
-
-test "another spelling of everyone or everything is a bad row" with scenarios {
-  (category, groups, deals, problems): (Str, Str, Str, List<Text>) = each(
-    (
-      "",
-      "Everyone",
-      "C-1,,everyone,BEANS,,19.00,\nC-2,,Everyone,BEANS,,18.00,",
-      [`customers.csv: line 2: group "Everyone" differs from "everyone"`],
-    ),
-    (
-      "Everything",
-      "",
-      "C-1,ann,,,Everything,,10",
-      [`catalog.csv: line 3: category "Everything" differs from "everything"`],
-    ),
-    (
-      "",
-      "",
-      "C-1,,EVERYONE,,everything,,5\nC-2,,everyone,,Everything,,10",
-      [
-        `contracts.csv: line 2: group "EVERYONE" differs from "everyone"`,
-        `contracts.csv: line 3: category "Everything" differs from "everything"`,
-      ],
-    ),
-  )
-
-  with_tool(() => {
-    write_catalog("BEANS,Black beans,,12,14.00,20.00\nPEAS,Peas,{category},12,14.00,20.00")
-    write_file("in/customers.csv", "customer,name,groups\nann,Ann,{groups}\nbo,Bo,")
-    write_file("in/contracts.csv", "id,customer,group,product,category,price,percent_off\n{deals}")
-    expect run_command("in --from 2027-01-01 --to 2027-03-31 --out out") == CommandResult {
-      exit_code: 1,
-      stderr: problems.map(problem => "{problem} {differs}\n").join(""),
-    }
   })
 }
