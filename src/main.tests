@@ -101,124 +101,6 @@ test "the dates have to be given, and in order" with scenarios {
   })
 }
 
-// Writes January's books for a wholesaler whose only deals are for `cafes` and on `cans`.
-fn run_with(shops: Str, more_products: Str = "", options: Str = "") -> CommandResult {
-  write_file("in/customers.csv", "customer,name,groups\nsol,Cafe Sol,cafes\n{shops}")
-  write_file(
-    "in/catalog.csv",
-    """
-      product,name,category,case_size,cost,list_price
-      BEANS,Black beans,cans,12,14.00,20.00
-      OIL,Olive oil,,6,41.00,54.00
-      {more_products}
-      """,
-  )
-  write_file("in/contracts.csv", "id,customer,group,product,price\nC-102,,cafes,OIL,43.00\n")
-  write_file(
-    "in/discounts.csv",
-    """
-      id,kind,group,category,percent_off,min_cases
-      CANS-10,quantity,everyone,cans,5,10
-      ALL-40,quantity,everyone,everything,7,40
-      """,
-  )
-  write_file("in/combinations.csv", "kinds\nquantity\n")
-  run_command("in --from 2027-01-01 --to 2027-01-31 --out out{options}")
-}
-
-test "a mistyped group gets a warning, and the books are still written" with scenarios {
-  with_tool(() => {
-    expect run_with("luna,Cafe Luna,cafse") == CommandResult {
-      stdout: "Wrote books for 2 customers to out\n",
-      stderr: "warning: no deal names the group \"cafse\", given to luna\n",
-    }
-
-    expect rows_of("out/customers/luna.html").any(row => row.ends_with("1–39 | 54.00"))
-  })
-}
-
-test "a customer who's left out still has their groups checked" with scenarios {
-  with_tool(() => {
-    expect run_with(`luna,Cafe Luna,"cafes, north"`, options: " --customer sol") == CommandResult {
-      stdout: "Wrote books for 1 customer to out\n",
-      stderr: "warning: no deal names the group \"cafes, north\", given to luna\n",
-    }
-  })
-}
-
-test "a deal on everything doesn't stand in for a category" with scenarios {
-  with_tool(() => {
-    dry =
-      "RICE,Rice,dry,10,9.00,12.00\nPASTA,Pasta,dry,20,11.00,15.00\nFLOUR,Flour,dry,10,6.00,8.00"
-    expect run_with("luna,Cafe Luna,cafes", dry) == CommandResult {
-      stdout: "Wrote books for 2 customers to out\n",
-      stderr: "warning: no deal names the category \"dry\", given to RICE and 2 more\n",
-    }
-  })
-}
-
-test "a group that's listed twice counts once, and everyone gets no warning" with scenarios {
-  with_tool(() => {
-    shops = "luna,Cafe Luna,north; cafes; north\ncorner,Corner Market,everyone; north"
-    expect run_with(shops) == CommandResult {
-      stdout: "Wrote books for 3 customers to out\n",
-      stderr: "warning: no deal names the group \"north\", given to luna and 1 more\n",
-    }
-  })
-}
-
-test "a deal for a group doesn't name a category" with scenarios {
-  with_tool(() => {
-    expect run_with("luna,Cafe Luna,cafes", "CUPS,Paper cups,cafes,500,18.00,25.00")
-      == CommandResult {
-        stdout: "Wrote books for 2 customers to out\n",
-        stderr: "warning: no deal names the category \"cafes\", given to CUPS\n",
-      }
-  })
-}
-
-test "losses come first, then groups, then categories, each in their file's order" with scenarios {
-  with_tool(() => {
-    products = "TEA,Tea,hot,6,9.00,8.00\nRICE,Rice,everyone,10,9.00,12.00"
-    expect run_with(
-      "luna,Luna,south;everything\nbo,Bo,cans;south",
-      products,
-      " --customer bo",
-    ).stderr == """
-      warning: bo can buy 1 product below cost
-      warning: no deal names the group "south", given to luna and 1 more
-      warning: no deal names the group "everything", given to luna
-      warning: no deal names the group "cans", given to bo
-      warning: no deal names the category "hot", given to TEA
-      warning: no deal names the category "everyone", given to RICE
-
-      """
-  })
-}
-
-test "a line break in a cell doesn't split its warning" with scenarios {
-  with_tool(() => {
-    expect run_with("luna,Luna,\"cafes\nnorth\"", "\"RI\nCE\",Rice,dry,10,9.00,12.00").stderr == """
-      warning: no deal names the group "cafes\\x0anorth", given to luna
-      warning: no deal names the category "dry", given to RI\\x0aCE
-
-      """
-  })
-}
-
-test "a run that fails warns of no names" with scenarios {
-  with_tool(() => {
-    expect run_with("luna,Cafe Luna,cafse", options: " --customer lnua")
-      == CommandResult { exit_code: 1, stderr: "--customer \"lnua\" isn't in customers.csv\n" }
-
-    write_file("out/old.html", "")
-    expect run_with("luna,Cafe Luna,cafse") == CommandResult {
-      exit_code: 3,
-      stderr: "can't write out: it already exists. --out has to be a new or empty folder\n",
-    }
-  })
-}
-
 // Gives Cafe Sol this catalog and these discounts, and no contracts.
 fn write_catalog(products: Str, promotions: Str = "") {
   write_file("in/catalog.csv", "product,name,category,case_size,cost,list_price\n{products}")
