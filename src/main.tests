@@ -110,167 +110,6 @@ fn write_catalog(products: Str, promotions: Str = "") {
   write_file("in/combinations.csv", if promotions == "" { "kinds\n" } else { "kinds\npromotion\n" })
 }
 
-fn write_beans_and_oil() {
-  write_catalog("BEANS,Black beans,cans,12,14.00,20.00\nOIL,Olive oil,,6,41.00,54.00")
-  write_file(
-    "in/contracts.csv",
-    "id,customer,product,price\nC-101,sol,BEANS,18.00\nC-102,sol,OIL,43.00",
-  )
-}
-
-fn run_with_changes(rows: [Str], out: Str = "out") -> CommandResult {
-  header = "product,category,from,list_price,list_percent,cost,cost_percent"
-  write_file("in/changes.csv", "{header}\n{rows.join("\n")}")
-  run_command("in --from 2027-01-01 --to 2027-03-31 --out {out}")
-}
-
-test "a contract keeps its one row through an increase, and the copy shows each cost"
-    with scenarios {
-  with_tool(() => {
-    write_beans_and_oil()
-    expect run_with_changes([",cans,2027-02-15,,5,,6", "OIL,,2027-03-01,58.00,,44.50,"])
-      == CommandResult {
-        stdout: "Wrote books for 1 customer to out\n",
-        stderr: """
-          warning: sol can buy 1 product below cost
-          warning: no deal names the category "cans", given to BEANS
-
-          """,
-      }
-
-    expect rows_of("out/customers/sol.html") == [
-      "Black beans BEANS, case of 12 | 1 Jan 2027 – 31 Mar 2027 | 1 or more | 18.00",
-      "Olive oil OIL, case of 6 | 1 Jan 2027 – 31 Mar 2027 | 1 or more | 43.00",
-    ]
-
-    [beans, oil] = rows_of("out/representatives/sol.confidential.html") else panic("two rows")
-    expect beans.split_text(" | ").list()[4..] == [
-      "1 Jan 2027 – 14 Feb 2027: 14.00 15 Feb 2027 – 31 Mar 2027: 14.84",
-      "4.00 3.16",
-      "22.2% 17.6%",
-      "1 Jan 2027 – 14 Feb 2027: List 20.00 → 18.00 (contract C-101) 15 Feb 2027 – 31 Mar 2027: List 21.00 → 18.00 (contract C-101)",
-    ]
-    expect oil.contains(": 44.50 | 2.00 -1.50 below cost | 4.7% -3.5% |")
-  })
-}
-
-test "a product is only below cost if some day's price is below that day's cost" with scenarios {
-  with_tool(() => {
-    write_catalog(
-      ["TEA", "RICE", "FLOUR", "SALT"].map(code => "{code},{code},,10,8.00,10.00").join("\n"),
-      """
-        P-1,promotion,everyone,TEA,8.50,,2027-02-01,2027-02-14
-        P-2,promotion,everyone,RICE,8.50,,2027-02-01,2027-02-15
-        """,
-    )
-    expect run_with_changes([
-      "TEA,,2027-02-15,,,9.00,",
-      "RICE,,2027-02-15,,,9.00,",
-      "FLOUR,,2027-02-15,13.00,,11.00,",
-      "SALT,,2027-04-01,,,11.00,",
-    ])
-      == CommandResult {
-        stdout: "Wrote books for 1 customer to out\n",
-        stderr: "warning: sol can buy 1 product below cost\n",
-      }
-  })
-}
-
-test "a lower list price can leave nothing to pay, counting changes before the book"
-    with scenarios {
-  with_tool(() => {
-    write_catalog("TEA,Tea,,12,0.00,10.10", "CLEAR,promotion,everyone,TEA,,7.95,,")
-    expect run_with_changes(["TEA,,2027-02-10,,-25,,", "TEA,,2026-11-01,,5,,"]) == CommandResult {
-      exit_code: 1,
-      stderr: "sol would pay nothing for 1 case of TEA on 10 Feb 2027, after CLEAR\n",
-    }
-  })
-}
-
-test "the row that counts is settled for the list price and the cost separately" with scenarios {
-  with_tool(() => {
-    cans = ["BEANS", "PEAS", "CORN"].map(code => "{code},{code},cans,12,8.00,10.00")
-    others = ["OIL", "SALT", "RICE", "TEA"].map(code => "{code},{code},,10,8.00,10.00")
-    write_catalog((cans + others).join("\n"))
-    expect run_with_changes([
-      "PEAS,,2027-02-01,,0,,",
-      ",everything,2027-02-01,,,,30",
-      ",cans,2027-02-01,,10,,",
-      "OIL,,2027-02-01,,,,0",
-    ])
-      == CommandResult {
-        stdout: "Wrote books for 1 customer to out\n",
-        stderr: """
-          warning: sol can buy 4 products below cost
-          warning: no deal names the category "cans", given to BEANS and 2 more
-
-          """,
-      }
-  })
-}
-
-test "changes of cost don't change a byte of a book" with scenarios {
-  with_tool(() => {
-    write_catalog("BEANS,Black beans,cans,12,14.00,20.00")
-    expect run_with_changes([",cans,2027-02-15,,5,,"], "before").exit_code == 0
-    rows = [",cans,2027-02-15,,5,,6", "BEANS,,2027-02-15,,,25,", ",everything,2027-03-01,,,,-9"]
-    expect run_with_changes(rows, "after").exit_code == 0
-    expect read_file("after/customers/sol.html") == read_file("before/customers/sol.html")
-  })
-}
-
-test "a bad change stops the run, even if it's after the book's dates" with scenarios {
-  (rows, problem): (Str, Str) = each(
-    (
-      "OIL,,2027-03-01,58.00,,,\nOIL,,2027-03-01,,,44.50,\nOIL,,2027-03-01,,5,,",
-      "line 4: line 2 already changes this list price on that date",
-    ),
-    (
-      "BEANS,,2027-06-01,0.01,,,\n,cans,2027-07-01,,-50,,",
-      "line 3: it takes the list price of BEANS to 0.00",
-    ),
-    (
-      "BEANS,,2027-02-01,,,15.00,\nOIL,,2027-03-01,,,44.50,5",
-      "line 3: fill in cost or cost_percent, but not both",
-    ),
-    ("OLI,,2027-03-01,,,44.50,", `line 2: product "OLI" isn't in catalog.csv`),
-    (
-      ",everything,2027-03-01,,-99.999,,",
-      `line 2: list_percent "-99.999" isn't a percentage with at most two decimals, such as 12.5`,
-    ),
-    (
-      ",everything,2027-03-01,,,,9000000000000",
-      "line 2: it takes the cost of BEANS to a trillion or more",
-    ),
-  )
-
-  with_tool(() => {
-    write_beans_and_oil()
-    expect run_with_changes([rows])
-      == CommandResult { exit_code: 1, stderr: "changes.csv: {problem}\n" }
-    expect read_file("out/customers/sol.html") is none
-  })
-}
-
-test "changes.csv is read after the other files, and may leave out unused columns" with scenarios {
-  with_tool(() => {
-    write_file("data/changes.csv", "product,from,cost\nOLI,2027-03-01,44.50\n")
-    expect run_command("{quarter} --out books").stderr
-      == "changes.csv: line 2: product \"OLI\" isn't in catalog.csv\n"
-    append("data/combinations.csv", "rebate\n")
-    expect run_command("{quarter} --out books").stderr
-      == "combinations.csv: nothing in discounts.csv has the kind \"rebate\"\n"
-  })
-}
-
-test "a changes.csv that can't be read isn't taken for a missing one" with scenarios {
-  with_tool(() => {
-    write_file("data/changes.csv", [u8(0xff)])
-    found = run_command("{quarter} --out books")
-    expect found.exit_code == 2 and found.stderr.starts_with("data/changes.csv: ")
-  })
-}
-
 const increase = "product,from,list_price\nBEANS,2027-02-01,25.00\n"
 
 test "a misnamed changes.csv gets a warning, and the books are still written" with scenarios {
@@ -377,7 +216,7 @@ fn run_for(shops: Str, options: Str = "--out out") -> CommandResult {
   run_command("in --from 2027-01-01 --to 2027-03-31 {options}")
 }
 
-const wrote_one = "Wrote books for 1 customer to out\n"
+pub const wrote_one = "Wrote books for 1 customer to out\n"
 
 // Gives the kiosk a contract and then a promotion on everything, each with a value for this column.
 fn write_two_deals(column: Str, contract: Str, promotion: Str) {
