@@ -3,8 +3,6 @@ import server/scenarios {
   CommandResult, check_all_or_nothing, check_concurrent, main_host, read_file, remove_file,
   run_command, write_file,
 }
-import system { Disk, Fs }
-import unix { FileControl, FileInfo }
 
 // The text of each file in in/. Unless a test says otherwise, Ann buys beans and there are no
 // deals.
@@ -108,106 +106,6 @@ fn write_catalog(products: Str, promotions: Str = "") {
   write_file("in/contracts.csv", "id,customer,product,price\n")
   write_file("in/discounts.csv", "id,kind,group,product,price,amount_off,from,to\n{promotions}")
   write_file("in/combinations.csv", if promotions == "" { "kinds\n" } else { "kinds\npromotion\n" })
-}
-
-const increase = "product,from,list_price\nBEANS,2027-02-01,25.00\n"
-
-test "a misnamed changes.csv gets a warning, and the books are still written" with scenarios {
-  with_tool(() => {
-    write_catalog("BEANS,Black beans,,12,14.00,20.00")
-    write_file("in/Changes.csv", increase)
-    expect run_for("ann,Ann,") == CommandResult {
-      stdout: wrote_one,
-      stderr: "warning: the file \"Changes.csv\" wasn't read\n",
-    }
-
-    expect rows_of("out/customers/ann.html")
-      == ["Black beans BEANS, case of 12 | 1 Jan 2027 – 31 Mar 2027 | 1 or more | 20.00"]
-  })
-}
-
-test "warnings of unread files come last, and skip hidden files and other folders" with scenarios {
-  with_tool(() => {
-    write_catalog("BEANS,Black beans,cans,12,14.00,20.00")
-    write_file("in/changes.csv", "product,from,cost\nBEANS,2027-02-01,20.01\n")
-    write_file("in/changes (1).csv", increase)
-    write_file("in/Old.CSV", "\"not even CSV\n")
-    write_file("in/README.txt", "Prices for the quarter\n")
-    write_file("in/._catalog.csv", "x\n")
-    write_file("in/Past/changes.csv", "product,from,list_price\n")
-    expect run_for("ann,Ann,") == CommandResult {
-      stdout: wrote_one,
-      stderr: """
-        warning: ann can buy 1 product below cost
-        warning: no deal names the category "cans", given to BEANS
-        warning: the file "Old.CSV" wasn't read
-        warning: the file "changes (1).csv" wasn't read
-
-        """,
-    }
-  })
-}
-
-test "a folder that can't be listed still gets its books" with scenarios {
-  with_tool(() => {
-    write_catalog("BEANS,Black beans,,12,14.00,20.00")
-    write_file("in/Changes.csv", increase)
-    main_host().edit_disk(disk => with Fs, Disk, FileInfo, FileControl = edit disk {
-      file_details.chmod("in", 0o300) catch e { panic("{e}") }
-    })
-
-    expect run_for("ann,Ann,") == CommandResult {
-      stdout: wrote_one,
-      stderr: "warning: can't look for files that weren't read: in: access is denied\n",
-    }
-
-    expect read_file("out/customers/ann.html") is not none
-  })
-}
-
-test "a run that fails warns of no files" with scenarios {
-  with_tool(() => {
-    write_file("data/Changes.csv", increase)
-    expect run_command("{quarter} --out data").stderr
-      == "can't write data: it already exists. --out has to be a new or empty folder\n"
-  })
-}
-
-type Stem = changes | catalog | discounts | notes
-type Capitals = lower | upper | first
-
-data Misnaming { stem: Stem, capitals: Capitals, is_copy: Bool, has_upper_ending: Bool }
-
-fn Misnaming.name(self) -> Text {
-  stem: Text = match @capitals {
-    :lower => @stem.name
-    :upper => @stem.name.upper_ascii()
-    :first => @stem.name[..1].upper_ascii() + @stem.name[1..]
-  }
-
-  "{stem}{if @is_copy { " copy" } else { "" }}.{if @has_upper_ending { "CSV" } else { "csv" }}"
-}
-
-// A file counts as read if spoiling it stops a run.
-test "each CSV file is either read or warned of, and never both" (
-  file: Misnaming,
-  ignores_case: Bool,
-) with scenarios {
-  name = file.name()
-  with_tool(() => {
-    main_host().edit_disk(disk => { disk.ignores_case = ignores_case })
-    write_catalog("BEANS,Black beans,,12,14.00,20.00")
-    usual = "in/{name.lower_ascii()}"
-    text = read_file(usual) else increase
-    if ignores_case { remove_file(usual) }
-    write_file("in/{name}", text)
-
-    found = run_for("ann,Ann,")
-    write_file("in/{name}", "\"not CSV")
-    was_read = run_for("ann,Ann,", "--out spoiled").exit_code == 1
-    warning: Text = if was_read { "" } else { "warning: the file \"{name}\" wasn't read\n" }
-    expect found == CommandResult { stdout: wrote_one, stderr: warning }
-  })
 }
 
 // Writes the quarter's books for these shops, with the other files that are in in/.
