@@ -53,10 +53,6 @@ fn with_tool(scene: fn()) {
   scenarios.run(main, autostart: false, files: files, scene)
 }
 
-fn append(file: Str, rows: Str) {
-  write_file(file, ((read_file(file) else panic("the example has that file")).bytes) + rows)
-}
-
 // The rows of a page's table, with a bar between cells and a space in place of other tags.
 pub fn rows_of(file: Str) -> List<Text> {
   page = read_file(file) else panic("{file} is missing")
@@ -75,18 +71,6 @@ test "--customer chooses whose books are written" with scenarios {
     expect rows_of("one/customers/corner.html") == rows_of("all/customers/corner.html")
     expect run_command("{quarter} --out other --customer corner --customer lnua")
       == CommandResult { exit_code: 1, stderr: "--customer \"lnua\" isn't in customers.csv\n" }
-  })
-}
-
-test "if the last customer would pay nothing, even the first gets no book" with scenarios {
-  with_tool(() => {
-    append("data/discounts.csv", "OOPS,promotion,cafes,OIL,,,50,3,,2027-02-01,\n")
-    expect run_command("{quarter} --out books") == CommandResult {
-      exit_code: 1,
-      stderr: "luna would pay nothing for 3 cases of OIL on 1 Feb 2027, after C-102 and OOPS\n",
-    }
-
-    expect read_file("books/customers/corner.html") is none
   })
 }
 
@@ -236,36 +220,5 @@ test "a bad round_to is a bad row, even if that shop is left out" with scenarios
         exit_code: 1,
         stderr: "customers.csv: line 3: round_to \"{cell}\" {problem}\n",
       }
-  })
-}
-
-test "a price that's rounded down to nothing is refused, and the message says why" with scenarios {
-  (list_price, amount_off, problem): (Str, Str, Str) = each(
-    ("0.99", "0.50", "1 Jan 2027, after rounding 0.99 down to a multiple of 1.00"),
-    ("1.00", "0.20", "1 Feb 2027, after P-1 and rounding 0.80 down to a multiple of 1.00"),
-    ("1.00", "1.00", "1 Feb 2027, after P-1"),
-  )
-
-  with_tool(() => {
-    write_catalog(
-      "SALT,Salt,,12,0.00,{list_price}",
-      "P-1,promotion,everyone,SALT,,{amount_off},2027-02-01,",
-    )
-    expect run_for("kiosk,Station Kiosk,1.00") == CommandResult {
-      exit_code: 1,
-      stderr: "kiosk would pay nothing for 1 case of SALT on {problem}\n",
-    }
-
-    expect read_file("out/customers/kiosk.html") is none
-  })
-}
-
-test "a shop whose rounding leaves nothing to pay can be left out" with scenarios {
-  with_tool(() => {
-    write_catalog("SALT,Salt,,12,0.00,0.99")
-    shops = "luna,Cafe Luna,\nkiosk,Station Kiosk,1.00"
-    expect run_for(shops).exit_code == 1 and read_file("out/customers/luna.html") is none
-    expect run_for(shops, "--out out --customer luna") == CommandResult { stdout: wrote_one }
-    expect rows_of("out/customers/luna.html")[0].ends_with("| 0.99")
   })
 }

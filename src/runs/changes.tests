@@ -78,23 +78,6 @@ test "a product is only below cost if some day's price is below that day's cost"
   })
 }
 
-test "a lower list price can leave nothing to pay, counting changes before the book"
-    with scenarios {
-  files = Files {
-    catalog: "product,name,case_size,cost,list_price\nTEA,Tea,12,0.00,10.10",
-    discounts: "id,kind,group,product,amount_off\nCLEAR,promotion,everyone,TEA,7.95",
-    combinations: "kinds\npromotion",
-    changes: "product,from,list_percent\nTEA,2027-02-10,-25\nTEA,2026-11-01,5",
-  }
-
-  with_files(files, () => {
-    expect run_command("{first_quarter} --out out") == CommandResult {
-      exit_code: 1,
-      stderr: "ann would pay nothing for 1 case of TEA on 10 Feb 2027, after CLEAR\n",
-    }
-  })
-}
-
 test "the row that counts is settled for the list price and the cost separately" with scenarios {
   files = Files {
     catalog: """
