@@ -1,6 +1,6 @@
 // What the tests of whole runs share, and those of the options. The rest are in runs/, by subject.
 
-import server/scenarios { CommandResult, read_file, run_command }
+import server/scenarios { CommandResult, count_files_containing, read_file, run_command }
 
 // The text of each file in in/. By default, Ann buys beans and there are no deals.
 pub data Files {
@@ -37,6 +37,9 @@ pub fn with_files(files: Files, scene: fn()) {
   scenarios.run(main, autostart: false, files: on_disk, scene)
 }
 
+// How many pages are on the machine, in any folder.
+pub fn page_count() -> Int { count_files_containing("<!doctype html>") }
+
 // The rows of a page's table, with a bar between cells and a space in place of other tags.
 pub fn rows_of(file: Str) -> List<Text> {
   page = read_file(file) else panic("{file} is missing")
@@ -58,11 +61,20 @@ test "--customer chooses whose books are written" with scenarios {
   })
 }
 
+test "--customer has to have the id's own capitals" with scenarios {
+  with_files(Files { customers: "customer,name\nann,Ann" }, () => {
+    expect run_command("{first_quarter} --out out --customer ann --customer Ann")
+      == CommandResult { exit_code: 1, stderr: "--customer \"Ann\" isn't in customers.csv\n" }
+    expect page_count() == 0
+  })
+}
+
 test "the dates have to be given, and in order" with scenarios {
   with_files(example, () => {
     expect run_command("in --from 2027-01-01 --out out").exit_code == 2
-    backward = run_command("in --from 2027-01-02 --to 2027-01-01 --out out")
-    expect backward.exit_code == 2 and backward.stderr.contains("--to is before --from")
+    expect run_command("in --from 2027-01-02 --to 2027-01-01 --out out")
+      == CommandResult { exit_code: 2, stderr: "price-books: --to is before --from (see --help)\n" }
+    expect page_count() == 0
     expect run_command("in --from 0000-01-01 --to 9999-12-31 --out out").exit_code == 0
   })
 }

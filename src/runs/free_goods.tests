@@ -1,7 +1,7 @@
 // A price that comes to 0.00 stops the run.
 
 import server/scenarios { CommandResult, read_file, run_command }
-import ../main { Files, example, first_quarter, rows_of, with_files, wrote_one }
+import ../main { Files, example, first_quarter, page_count, rows_of, with_files, wrote_one }
 
 test "if the last customer would pay nothing, even the first gets no book" with scenarios {
   discounts = example.discounts + "OOPS,promotion,cafes,OIL,,,50,3,,2027-02-01,\n"
@@ -12,6 +12,26 @@ test "if the last customer would pay nothing, even the first gets no book" with 
     }
 
     expect read_file("out/customers/corner.html") is none
+  })
+}
+
+test "free goods are found on the book's last day, and at a minimum in units" with scenarios {
+  files = Files {
+    contracts: "id,customer,product,price\nC-1,ann,BEANS,18.00",
+    discounts: """
+      id,kind,group,product,amount_off,min_units,from
+      P-1,promotion,everyone,BEANS,18.00,100,2027-03-31
+      """,
+    combinations: "kinds\ncontract + promotion",
+  }
+
+  with_files(files, () => {
+    expect run_command("{first_quarter} --out out") == CommandResult {
+      exit_code: 1,
+      stderr: "ann would pay nothing for 9 cases of BEANS on 31 Mar 2027, after C-1 and P-1\n",
+    }
+
+    expect page_count() == 0
   })
 }
 

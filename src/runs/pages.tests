@@ -1,7 +1,7 @@
 // What the two copies of a book say.
 
 import server/scenarios { CommandResult, read_file, run_command, write_file }
-import ../main { Files, example, first_quarter, rows_of, with_files }
+import ../main { Files, example, first_quarter, rows_of, with_files, wrote_one }
 
 test "each customer gets a book of their own prices" with scenarios {
   with_files(example, () => {
@@ -44,6 +44,30 @@ test "the representative's copy adds margins and reasons to the same rows" with 
       ].join(" ")
     expect rows_of("out/representatives/luna.confidential.html").last()
       == "1 Mar 2027 – 31 Mar 2027 | 1 or more | 38.70 | 41.00 | -2.30 below cost | -5.9% | List 54.00 → 43.00 (contract C-102) → 38.70 (promotion NEW-OIL, 10% off)"
+  })
+}
+
+test "deals only combine as a row allows, and in its order" with scenarios {
+  files = Files {
+    catalog: """
+      product,name,case_size,cost,list_price
+      TEA,Tea,12,8.59,10.10
+      COCOA,Cocoa,12,8.60,10.10
+      """,
+    discounts: """
+      id,kind,group,category,percent_off,amount_off,min_cases
+      P-1,promotion,everyone,everything,,1.00,
+      Q-10,quantity,everyone,everything,5,,10
+      R-1,rebate,everyone,everything,,0.50,
+      """,
+    combinations: "kinds\nquantity + promotion\nrebate",
+  }
+
+  with_files(files, () => {
+    expect run_command("{first_quarter} --out out")
+      == CommandResult { stdout: wrote_one, stderr: "warning: ann can buy 1 product below cost\n" }
+    expect rows_of("out/customers/ann.html")[..2]
+      == ["Tea TEA, case of 12 | 1 Jan 2027 – 31 Mar 2027 | 1–9 | 9.10", "10 or more | 8.59"]
   })
 }
 

@@ -1,8 +1,21 @@
-// Which files a run accepts, and what it says of the others. ../input.tests has each kind of bad
-// row.
+// Which files a run accepts, and what it says of the others. ../input.tests has more bad rows.
 
 import server/scenarios { CommandResult, read_file, remove_file, run_command }
-import ../main { Files, example, first_quarter, with_files }
+import ../main { Files, example, first_quarter, page_count, rows_of, with_files, wrote_one }
+
+test "files are accepted as a spreadsheet exports them" with scenarios {
+  files = Files {
+    customers: "\u{feff}Customer, Name ,Note\r\n,,Downtown\r\n ann ,\"Ann, Inc.\",pays late\r\nbo,Bo,\r\n",
+    contracts: "ID,Customer,Product,Percent_Off\r\nC-1,ann,BEANS,30.05%\r\n",
+  }
+
+  with_files(files, () => {
+    expect run_command("{first_quarter} --out out --customer ann --customer ann")
+      == CommandResult { stdout: wrote_one, stderr: "warning: ann can buy 1 product below cost\n" }
+    expect rows_of("out/customers/ann.html")[0].ends_with("| 13.99")
+    expect page_count() == 2
+  })
+}
 
 test "mistakes in a file are listed, and nothing is written" with scenarios {
   contracts = example.contracts + "C-1,lnua,,OIL,40,,\nC-2,luna,,OIL,40.001,,\n"
@@ -20,11 +33,27 @@ test "mistakes in a file are listed, and nothing is written" with scenarios {
   })
 }
 
+test "a misspelled column is refused" with scenarios {
+  with_files(
+    Files { contracts: "id,customer,product,price,min_case\nC-1,ann,BEANS,18.00,10" },
+    () => {
+      known = "id, customer, group, product, category, price, percent_off, amount_off, min_cases, min_units, from, to, note"
+      expect run_command("{first_quarter} --out out") == CommandResult {
+        exit_code: 1,
+        stderr: "contracts.csv: the column \"min_case\" isn't one of {known}\n",
+      }
+
+      expect page_count() == 0
+    },
+  )
+}
+
 test "a missing file isn't taken for an empty one" with scenarios {
   with_files(Files {}, () => {
     remove_file("in/contracts.csv")
     expect run_command("{first_quarter} --out out")
       == CommandResult { exit_code: 2, stderr: "in/contracts.csv: no such file or folder\n" }
+    expect page_count() == 0
   })
 }
 

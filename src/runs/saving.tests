@@ -7,7 +7,7 @@ import server/scenarios {
 }
 import system { Disk, Fs }
 import unix { FileControl, FileInfo }
-import ../main { example, first_quarter, with_files }
+import ../main { example, first_quarter, page_count, with_files }
 
 const staff = 50
 
@@ -39,6 +39,20 @@ test "a folder that's in use is left alone" with scenarios {
     }
 
     expect read_file("in/catalog.csv") == example.catalog
+  })
+}
+
+test "a second run leaves the first one's books alone" with scenarios {
+  with_files(example, () => {
+    expect run_command("{first_quarter} --out out").exit_code == 0
+    first_book = read_file("out/customers/corner.html")
+    write_file("in/contracts.csv", "id")
+    expect run_command("{first_quarter} --out out") == CommandResult {
+      exit_code: 3,
+      stderr: "can't write out: it already exists. --out has to be a new or empty folder\n",
+    }
+
+    expect read_file("out/customers/corner.html") == first_book and page_count() == 4
   })
 }
 
