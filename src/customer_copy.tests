@@ -1,6 +1,6 @@
 import ./samples { span }
 import ./timelines { Timeline }
-import ./wholesaler { Deal, Deals, Product }
+import ./wholesaler { Customer, Deal, Deals, Product, Wholesaler }
 
 test "a page has a row for each step, and escapes names" {
   shop = Customer { id: "ann", name: "Ann <&> Bo", groups: [] }

@@ -11,6 +11,7 @@ import time
 import ./access { NotKept }
 import ./books { Book, GivenAway }
 import ./customer_copy
+import ./expected
 import ./input
 import ./labels { Label }
 import ./margins
@@ -166,9 +167,9 @@ fn write_books(out: cli.File, seller: Wholesaler, customers: [Customer], days: S
   claim before add_page(_, name, page) {
     any customer in customers {
       (name == "customers/{customer.id}.html"
-          and identical(customer_copy.page_for(seller, customer, days), page))
+          and identical(expected.page_for(seller, customer, days), page))
         or (name == "representatives/{customer.id}.confidential.html"
-          and identical(copy_for(seller, customer, days), page))
+          and identical(expected.copy_for(seller, customer, days), page))
     }
   }
 
@@ -187,8 +188,9 @@ fn write_books(out: cli.File, seller: Wholesaler, customers: [Customer], days: S
   claim if fails :bad_input(_) { Book.new failed _ }
 
   claim if succeeds {
-    result.size == customers.size
-      and every at, customer in customers { losses_for(seller, customer, days) == result[at] }
+    result.size == customers.size and every at, customer in customers {
+      expected.losses_for(seller, customer, days) == result[at]
+    }
   }
 
   var losses = List<Int>()
@@ -243,17 +245,6 @@ fn is_empty_folder(path: Path) -> Bool {
       and io.list_names(path).is_empty()) catch _ {
     false
   }
-}
-
-// Like `page_for`, these two are for claims, and are none if the book is refused.
-fn copy_for(seller: Wholesaler, customer: Customer, days: Span) -> Html? {
-  account = seller.account(customer)
-  representative_copy.page(Book.new(account, days) catch _ { return none }, account, seller.costs)
-}
-
-fn losses_for(seller: Wholesaler, customer: Customer, days: Span) -> Int? {
-  book = Book.new(seller.account(customer), days) catch _ { return none }
-  margins.count_products_below_cost(book, seller.costs)
 }
 
 fn warn_of_loss(id: Str, count: Int) {
