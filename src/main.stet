@@ -9,9 +9,10 @@ import markup
 import system
 import time
 import ./access { NotKept }
-import ./books { Book, GivenAway }
+import ./books { Book }
 import ./customer_copy
 import ./expected
+import ./free_goods
 import ./input
 import ./labels { Label }
 import ./margins
@@ -20,7 +21,7 @@ import ./representative_copy
 import ./sheets { BadSheet }
 import ./spans { Span }
 import ./ties
-import ./wholesaler { Account, Customer, Wholesaler }
+import ./wholesaler { Customer, Wholesaler }
 
 // Writes each customer's price book, and a copy with margins and reasons for their representative.
 // FOLDER has catalog.csv, customers.csv, contracts.csv, discounts.csv and combinations.csv, and
@@ -127,24 +128,6 @@ fn choose(customers: [Customer], ids: [Text]) -> List<Customer> {
   customers.filter(customer => ids.is_empty() or ids.has(customer.id))
 }
 
-fn book_for(account: Account, days: Span) -> Book {
-  Book.new(account, days) catch given {
-    terms = account.terms(given.product)
-    var causes = ties.first_choice(terms, given.day, given.cases).map(offer => offer.id)
-    unrounded = terms.quote(given.day, given.cases).price
-    if unrounded > 0 {
-      causes.push(
-        "rounding {pages.amount_text(unrounded)} down to a multiple of {pages.amount_text(terms.round_to)}"
-      )
-    }
-
-    order = "{given.cases.with_noun("case", "cases")} of {given.product.code} on {pages.day_text(given.day)}"
-    fail Failure.bad_input(
-      "{account.customer.id} would pay nothing for {order}, after {causes.join(" and ")}"
-    )
-  }
-}
-
 fn add_page(edit tree: file_trees.TreeWriter, name: Str, page: Html) {
   claim before file_trees.TreeWriter.add_file(_, file) { file == name }
   claim if succeeds { file_trees.TreeWriter.add_file returned _ }
@@ -205,7 +188,10 @@ fn write_books(out: cli.File, seller: Wholesaler, customers: [Customer], days: S
     replacement = access.pass_on(out.path())
     for customer in customers {
       account = seller.account(customer)
-      book = book_for(account, days)
+      book = Book.new(account, days) catch given {
+        fail Failure.bad_input(free_goods.refusal(account, given))
+      }
+
       add_page(edit tree, "customers/{customer.id}.html", customer_copy.page(book))
 
       // The name differs from the customer's file, so that it isn't sent to them by mistake.
