@@ -58,13 +58,10 @@ const every_product = "everything"
 const earliest_day = time.Date { year: 0, month: 1, day: 1 }.day_number()
 const latest_day = time.Date { year: 9999, month: 12, day: 31 }.day_number()
 
-// `contents` gives the text of the file with that name, and `contents_if_any` that of a file that
-// may be missing. Stops at the first file that has problems, since they would cause false ones in
+// `contents` gives the text of the file with that name, and `is_there` is asked first if the file
+// is optional. Stops at the first file that has problems, since they would cause false ones in
 // those that refer to it.
-pub fn read<E>(
-  contents: fn(Str) -> Text fails E,
-  contents_if_any: fn(Str) -> Text? fails E,
-) -> Wholesaler {
+pub fn read<E>(is_there: fn(Str) -> Bool fails E, contents: fn(Str) -> Text fails E) -> Wholesaler {
   claim if succeeds { have_own_costs(result.products, result.costs) }
   claim if succeeds {
     have_own_files(result.customers) and have_short_ids(result.customers)
@@ -92,8 +89,8 @@ pub fn read<E>(
   deals = read_contracts(contents(contracts_layout.file), names)
     + read_discounts(contents(discounts_layout.file), names, all_kinds)
   names.check_kinds_are_used(deals)
-  if contents_if_any(changes_layout.file) is some(text) {
-    read_changes(text, names, edit products, edit costs)
+  if is_there(changes_layout.file) {
+    read_changes(contents(changes_layout.file), names, edit products, edit costs)
   }
 
   Wholesaler { products, costs, customers, deals: Deals(deals), combinations }

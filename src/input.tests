@@ -11,18 +11,19 @@ const changes_header = "product,category,from,list_price,list_percent,cost,cost_
 // Reads a small, valid set of files, with these rows added to one of them.
 fn read_with(changed: Str, rows: Str) -> Wholesaler {
   read(
+    file => file == changed,
     file => {
       text: Text = match file {
         "catalog.csv" => catalog + "BEANS,Beans,12,14.00,20.00,cans\n"
         "customers.csv" => customers + "ann,Ann's,cafes; north ;\n"
         "contracts.csv" => contracts
         "discounts.csv" => discounts + "P1,promotion,everyone,everything,0.50\n"
+        "changes.csv" => changes_header
         else => "kinds\ncontract + promotion\n"
       }
 
       if file == changed { text + rows } else { text }
     },
-    file => if file == changed { changes_header + rows } else { none },
   )
 }
 

@@ -11,14 +11,14 @@ import time
 import ./access { NotKept }
 import ./books { Book }
 import ./customer_copy
+import ./data_folder { Loaded }
 import ./expected
+import ./failures { Failure }
 import ./free_goods
-import ./input
 import ./labels { Label }
 import ./margins
 import ./pages
 import ./representative_copy
-import ./sheets { BadSheet }
 import ./spans { Span }
 import ./ties
 import ./wholesaler { Customer, Wholesaler }
@@ -42,9 +42,6 @@ Options is cli.Cli {
   customers as "--customer ID"
 }
 
-// Each case holds the message for the user.
-type Failure = bad_input(Text) | cannot_read(Text) | cannot_write(Text)
-
 // Nothing is written except by `write_books`, so its claims cover all that a run saves.
 claim never uses files except [files.read, write_books]
 
@@ -53,7 +50,7 @@ claim before add_page(_, name, _) { name.size <= 255 }
 
 // The books are for the data that was read, and for the customers and dates that were asked for.
 claim before write_books(_, seller, customers, days) {
-  (last load returned loaded and identical(loaded, seller))
+  (last data_folder.load returned loaded and identical(loaded.seller, seller))
     and any cli.read<Options>(_, _, _, _, _) returned options {
       days.first == options.from.day_number()
         and days.last == options.to.day_number()
@@ -68,44 +65,14 @@ claim never uses warn_of_label except [warn_of_labels]
 claim before write_books(_, _, _, _) { warn_of_labels never called }
 
 claim before warn_of_labels(seller) {
-  (last load returned loaded and identical(loaded, seller))
+  (last data_folder.load returned loaded and identical(loaded.seller, seller))
     and write_books returned _
     and warn_of_losses returned _
 }
 
 // Nor are unread files, whose warnings come last.
-claim never uses unread_files except [warn_of_unread_files]
+claim never uses data_folder.unread_files except [warn_of_unread_files]
 claim before warn_of_unread_files(_, _) { write_books returned _ and warn_of_labels returned _ }
-
-// Adds the name of each file that it reads to `names_read`.
-fn load(folder: Path, edit names_read: List<Text>) -> Wholesaler {
-  var optional_names = List<Text>()  // Two closures can't edit one list.
-  seller = input.read(
-    file => {
-      names_read.push(file)
-      io.read_text("{folder}/{file}")
-    },
-    file => {
-      text = try read_if_any("{folder}/{file}")
-      optional_names.push(file)
-      text
-    },
-  ) catch e {
-    fail match e {
-      BadSheet(bad) => Failure.bad_input(bad.problems.join("\n"))
-      io.Error(cause) => Failure.cannot_read(cause.unquoted())
-    }
-  }
-
-  names_read.append(optional_names)
-  seller
-}
-
-// A broken link isn't taken for no file, since the books would silently have the old prices.
-fn read_if_any(path: Path) -> Text? {
-  if file_details.metadata(path, follow: false) is none { return none }
-  io.read_text(path)
-}
 
 // With no ids, everyone is chosen.
 spec fn is_chosen(customer: Customer, ids: [Text]) -> Bool { ids.size == 0 or ids.has(customer.id) }
@@ -279,26 +246,9 @@ fn warn_of_labels(seller: Wholesaler) {
   for label, holders in labels.without_deals(seller) { warn_of_label(label, holders) }
 }
 
-// The CSV files that are directly in the folder and weren't read, in the order of their bytes.
-fn unread_files(folder: Path, names_read: [Text]) -> List<Text> {
-  // A file may have been read under another name, through a link or on a disk that ignores case.
-  files_read = names_read.flat_map(
-    name => [false, true].filter_map(follow => file_details.metadata("{folder}/{name}", follow))
-  )
-
-  io.list_names(folder)
-    .filter(name => name.lower_ascii().ends_with(".csv") and not name.starts_with("."))
-    .filter(name => {
-      if names_read.has(name) { return false }
-      found = file_details.metadata("{folder}/{name}", follow: false) else return false
-      found.kind is not :folder and not files_read.any(file => file.is_same_file(found))
-    })
-    .sorted_by(name => system.raw_name_bytes(name))
-}
-
 // A misnamed changes.csv would leave the old prices in the books.
 fn warn_of_unread_files(folder: Path, names_read: [Text]) {
-  names = unread_files(folder, names_read) catch e {
+  names = data_folder.unread_files(folder, names_read) catch e {
     warn("can't look for files that weren't read: {e.unquoted()}")
     return
   }
@@ -318,8 +268,7 @@ fn run(options: Options) {
     any write_books(_, _, written, _) returned counts { written == customers and counts == losses }
   }
 
-  var names_read = List<Text>()
-  seller = load(options.folder.path(), edit names_read)
+  Loaded { seller, names_read } = data_folder.load(options.folder.path())
   days = Span { first: options.from.day_number(), last: options.to.day_number() }
   customers = choose(seller.customers, options.customers)
   losses = write_books(options.out, seller, customers, days)
