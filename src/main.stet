@@ -1,24 +1,14 @@
 // price-books FOLDER --from DATE --to DATE --out FOLDER
 
 import cli
-import error
-import file_details
-import file_trees
 import io
-import markup
 import system
 import time
-import ./access { NotKept }
-import ./books { Book }
-import ./customer_copy
 import ./data_folder { Loaded }
-import ./expected
 import ./failures { Failure }
-import ./free_goods
 import ./labels { Label }
-import ./margins
 import ./pages
-import ./representative_copy
+import ./saving
 import ./spans { Span }
 import ./ties
 import ./wholesaler { Customer, Wholesaler }
@@ -43,13 +33,13 @@ Options is cli.Cli {
 }
 
 // Nothing is written except by `write_books`, so its claims cover all that a run saves.
-claim never uses files except [files.read, write_books]
+claim never uses files except [files.read, saving.write_books]
 
 // Whatever the data, no page's name is too long for a disk, which usually allows 255 bytes.
-claim before add_page(_, name, _) { name.size <= 255 }
+claim before saving.add_page(_, name, _) { name.size <= 255 }
 
 // The books are for the data that was read, and for the customers and dates that were asked for.
-claim before write_books(_, seller, customers, days) {
+claim before saving.write_books(_, seller, customers, days) {
   (last data_folder.load returned loaded and identical(loaded.seller, seller))
     and any cli.read<Options>(_, _, _, _, _) returned options {
       days.first == options.from.day_number()
@@ -62,17 +52,20 @@ claim before write_books(_, seller, customers, days) {
 // Their warnings are for all of the data, and follow those of losses.
 claim never uses labels.without_deals except [warn_of_labels]
 claim never uses warn_of_label except [warn_of_labels]
-claim before write_books(_, _, _, _) { warn_of_labels never called }
+claim before saving.write_books(_, _, _, _) { warn_of_labels never called }
 
 claim before warn_of_labels(seller) {
   (last data_folder.load returned loaded and identical(loaded.seller, seller))
-    and write_books returned _
+    and saving.write_books returned _
     and warn_of_losses returned _
 }
 
 // Nor are unread files, whose warnings come last.
 claim never uses data_folder.unread_files except [warn_of_unread_files]
-claim before warn_of_unread_files(_, _) { write_books returned _ and warn_of_labels returned _ }
+
+claim before warn_of_unread_files(_, _) {
+  saving.write_books returned _ and warn_of_labels returned _
+}
 
 // With no ids, everyone is chosen.
 spec fn is_chosen(customer: Customer, ids: [Text]) -> Bool { ids.size == 0 or ids.has(customer.id) }
@@ -93,111 +86,6 @@ fn choose(customers: [Customer], ids: [Text]) -> List<Customer> {
   }
 
   customers.filter(customer => ids.is_empty() or ids.has(customer.id))
-}
-
-fn add_page(edit tree: file_trees.TreeWriter, name: Str, page: Html) {
-  claim before file_trees.TreeWriter.add_file(_, file) { file == name }
-  claim if succeeds { file_trees.TreeWriter.add_file returned _ }
-
-  tree.add_file(name, fill: add => add(page.text()))
-}
-
-// The folder appears whole or not at all, so it never mixes the books of two runs. Returns how many
-// products each customer can buy below cost.
-fn write_books(out: cli.File, seller: Wholesaler, customers: [Customer], days: Span) -> List<Int> {
-  // Each file is one customer's page or the representative's copy of it, under the name for that.
-  // `shows_nothing_private` says what `page_for` can't depend on.
-  claim never uses files except [
-    files.read,
-    file_trees.save_tree_with,
-    add_page,
-    access.pass_on,
-    access.confirm,
-  ]
-  claim before add_page(_, name, page) {
-    any customer in customers {
-      (name == "customers/{customer.id}.html"
-          and identical(expected.page_for(seller, customer, days), page))
-        or (name == "representatives/{customer.id}.confidential.html"
-          and identical(expected.copy_for(seller, customer, days), page))
-    }
-  }
-
-  // Nobody is left out.
-  claim if succeeds {
-    every customer in customers {
-      add_page(name: "customers/{customer.id}.html") returned _
-        and add_page(name: "representatives/{customer.id}.confidential.html") returned _
-    }
-  }
-
-  // The books are only saved once their folder is known to let in the same people as `out` does.
-  claim if succeeds { access.confirm returned _ }
-
-  // The data is only blamed if a book was refused.
-  claim if fails :bad_input(_) { Book.new failed _ }
-
-  claim if succeeds {
-    result.size == customers.size and every at, customer in customers {
-      expected.losses_for(seller, customer, days) == result[at]
-    }
-  }
-
-  var losses = List<Int>()
-  options = system.TreeOptions {
-    max_total_bytes: Size.largest(),
-    max_entries: Size.largest(),
-    mode: 0o666,
-    allow_empty_target: true,
-  }
-
-  file_trees.save_tree_with(out.path(), options, tree => {
-    replacement = access.pass_on(out.path())
-    for customer in customers {
-      account = seller.account(customer)
-      book = Book.new(account, days) catch given {
-        fail Failure.bad_input(free_goods.refusal(account, given))
-      }
-
-      add_page(edit tree, "customers/{customer.id}.html", customer_copy.page(book))
-
-      // The name differs from the customer's file, so that it isn't sent to them by mistake.
-      confidential = representative_copy.page(book, account, seller.costs)
-      add_page(edit tree, "representatives/{customer.id}.confidential.html", confidential)
-      losses.push(margins.count_products_below_cost(book, seller.costs))
-    }
-
-    access.confirm(out.path(), replacement)
-  }) catch failure {
-    reason: Text = match failure {
-      Failure(refusal) => fail refusal
-      NotKept(_) => "its group, mode and access list can't be kept{go_inside}"
-      error.Error(e) => "{e}{advice(e, out.path())}"
-    }
-
-    fail Failure.cannot_write("can't write {out.text()}: {reason}")
-  }
-
-  losses
-}
-
-const go_inside = ". Give --out a new folder inside it"
-
-// Even an empty folder can't be replaced if it's another user's or a disk of its own, or if the one
-// above it can't be written.
-fn advice(e: error.Error, out: Path) -> Str {
-  if e.code is "exists" | "denied" | "read_only" | "cross_device" and is_empty_folder(out) {
-    return go_inside
-  }
-
-  if e.code == "exists" { ". --out has to be a new or empty folder" } else { "" }
-}
-
-fn is_empty_folder(path: Path) -> Bool {
-  (file_details.metadata(path, follow: false)?.kind is some(:folder)
-      and io.list_names(path).is_empty()) catch _ {
-    false
-  }
 }
 
 fn warn_of_loss(id: Str, count: Int) {
@@ -265,13 +153,15 @@ fn run(options: Options) {
   // The warnings are for the books that were written.
   claim if succeeds { warn_of_losses called }
   claim before warn_of_losses(customers, losses) {
-    any write_books(_, _, written, _) returned counts { written == customers and counts == losses }
+    any saving.write_books(_, _, written, _) returned counts {
+      written == customers and counts == losses
+    }
   }
 
   Loaded { seller, names_read } = data_folder.load(options.folder.path())
   days = Span { first: options.from.day_number(), last: options.to.day_number() }
   customers = choose(seller.customers, options.customers)
-  losses = write_books(options.out, seller, customers, days)
+  losses = saving.write_books(options.out, seller, customers, days)
   warn_of_losses(customers, losses)
   warn_of_labels(seller)
   warn_of_unread_files(options.folder.path(), names_read)
@@ -282,9 +172,12 @@ fn run(options: Options) {
 
 fn main() -> u8 {
   // Given valid options, it returns 0 just if the books were written.
-  claim if cli.read<Options>(_, _, _, _, _) returned _ { (result == 0) == (write_books returned _) }
-  claim not write_books returned _ or warn_of_labels.calls.size == 1
-  claim not write_books returned _ or warn_of_unread_files.calls.size == 1
+  claim if cli.read<Options>(_, _, _, _, _) returned _ {
+    (result == 0) == (saving.write_books returned _)
+  }
+
+  claim not saving.write_books returned _ or warn_of_labels.calls.size == 1
+  claim not saving.write_books returned _ or warn_of_unread_files.calls.size == 1
 
   options = cli.read<Options>("price-books") catch e { return cli.report(e) }
   run(options) catch failure {
