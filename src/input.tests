@@ -1,3 +1,7 @@
+import ./sheets { BadSheet }
+import ./spans { Span }
+import ./timelines { Timeline }
+
 const catalog = "product,name,case_size,cost,list_price,category\n"
 const customers = "customer,name,groups\n"
 

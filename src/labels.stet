@@ -1,8 +1,7 @@
 // Finds the groups and categories that no deal names. Each may be a slip that costs somebody their
 // deals, or may just have no deal yet, and the files can't show which.
 
-import ./input { every_customer }
-import ./wholesaler { Customer, Deal, Product, Wholesaler }
+import ./wholesaler { Customer, Deal, Product, Wholesaler, every_customer }
 
 pub type Label = group(Text) | category(Text)
 

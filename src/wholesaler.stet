@@ -13,6 +13,12 @@ pub data Product { code: Text, name: Text, category: Text?, case_size: Count, li
 
 pub data Customer { id: Text, name: Text, groups: List<Text>, round_to: Increment = 0.01 }
 
+// A deal for everyone or everything has to say so, so that a cell left blank can't widen it.
+pub const every_customer = "everyone"
+pub const every_product = "everything"
+
+pub const contract_kind = "contract"
+
 pub type Audience = everyone | group(Text) | customer(Text)
 pub type Scope = everything | category(Text) | product(Text)
 pub type Minimum = cases(Count) | units(Count)

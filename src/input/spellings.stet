@@ -2,7 +2,7 @@
 // category or a kind would silently be left out of its deals or combinations.
 
 import unicode
-import ./sheets { BadRow }
+import ../sheets { BadRow }
 
 // Whether a reader would take them for the same name.
 pub spec fn read_alike(a: Str, b: Str) -> Bool { unicode.name_key(a) == unicode.name_key(b) }
