@@ -125,6 +125,24 @@ test "a misspelled kind is caught in either file" {
   }
 }
 
+test "a discount may have the kind contract, but only if a combination has it" {
+  expect refusal("discounts.csv", "C1,contract,everyone,cans,1") == "accepted"
+  expect read(
+    file => file != "changes.csv",
+    file => match file {
+      "catalog.csv" => catalog
+      "customers.csv" => customers
+      "contracts.csv" => contracts
+      "discounts.csv" => discounts + "C1,contract,everyone,everything,1"
+      else => "kinds"
+    },
+  ) fails BadSheet {
+    problems: [
+      `discounts.csv: line 2: kind "contract" isn't in combinations.csv. If it combines with nothing, give it a row of its own there`,
+    ],
+  }
+}
+
 test "a combination can't use a kind twice, or have a blank one" {
   expect refusal("combinations.csv", "promotion + promotion")
     == `kinds "promotion + promotion" has the same kind twice`
