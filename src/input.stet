@@ -2,7 +2,7 @@
 
 import ./input/catalog_file { have_own_costs, read_catalog }
 import ./input/changes_file { read_changes }
-import ./input/combinations_file { read_combinations }
+import ./input/combinations_file { check_kinds_are_used, read_combinations }
 import ./input/customers_file { have_own_files, have_short_ids, read_customers }
 import ./input/deal_files { read_contracts, read_discounts }
 import ./input/names { Names }
@@ -36,11 +36,11 @@ pub fn read<E>(is_there: fn(Str) -> Bool fails E, contents: fn(Str) -> Text fail
   var (products, costs) = read_catalog(contents(catalog_file.layout.file))
   customers = read_customers(contents(customers_file.layout.file))
   (combinations, all_kinds) = read_combinations(contents(combinations_file.layout.file))
-  names = Names.new(products, customers, combinations)
+  names = Names.new(products, customers)
 
   deals = read_contracts(contents(deal_files.contracts_layout.file), names)
     + read_discounts(contents(deal_files.discounts_layout.file), names, all_kinds)
-  names.check_kinds_are_used(deals)
+  check_kinds_are_used(all_kinds, deals)
   if is_there(changes_file.layout.file) {
     read_changes(contents(changes_file.layout.file), names, edit products, edit costs)
   }

@@ -33,7 +33,7 @@ pub fn read_catalog(text: Str) -> (List<Product>, Map<Text, Timeline>) {
 
   var products = List<Product>()
   var costs = Map<Text, Timeline>()
-  var categories = Spellings.new("category", every_product)
+  var categories = Spellings(:category)
   layout.each_row(text, row => {
     invariant every product in products {
       if product.category is some(category) { categories.has(category) }

@@ -3,7 +3,7 @@
 import unicode
 import ../money { Increment }
 import ../sheets { Layout, Row }
-import ../wholesaler { Customer, every_customer }
+import ../wholesaler { Customer }
 import ./spellings { Spellings, read_alike }
 
 pub const layout = Layout {
@@ -43,7 +43,7 @@ pub fn read_customers(text: Str) -> List<Customer> {
 
   var customers = List<Customer>()
   var file_names = Set<Text>()
-  var all_groups = Spellings.new("group", every_customer)
+  var all_groups = Spellings(:group)
   layout.each_row(text, row => {
     invariant every customer in customers { file_names.has(customer.id.lower_ascii()) }
     invariant every customer in customers {

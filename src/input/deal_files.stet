@@ -40,18 +40,27 @@ pub fn read_contracts(text: Str, names: Names) -> List<Deal> {
   deals
 }
 
-pub fn read_discounts(text: Str, names: Names, take all_kinds: Spellings) -> List<Deal> {
+// `all_kinds` are those of combinations.csv.
+pub fn read_discounts(text: Str, names: Names, all_kinds: Spellings) -> List<Deal> {
   claim if succeeds {
-    every deal in result { names.knows(deal) and names.kinds.has(deal.kind) }
+    every deal in result { names.knows(deal) and all_kinds.has(deal.kind) }
   }
 
-  var deals = List<Deal>()
+  var deals = List<Deal>(), kinds_seen = copy all_kinds
   discounts_layout.each_row(text, row => {
-    invariant every deal in deals { names.knows(deal) and names.kinds.has(deal.kind) }
+    invariant every deal in deals { names.knows(deal) and all_kinds.has(deal.kind) }
 
-    // This comes first, so that a second spelling isn't advised to get a row of its own.
-    all_kinds.add(row.text("kind"))
-    deals.push(deal_of(row, names, names.kind(row)))
+    kind = row.text("kind")
+    if not all_kinds.contains(kind) {
+      // This refuses a second spelling, which mustn't be advised to get a row of its own.
+      kinds_seen.add(kind)
+      fail row.refusal(
+        "kind",
+        "isn't in combinations.csv. If it combines with nothing, give it a row of its own there",
+      )
+    }
+
+    deals.push(deal_of(row, names, kind))
   })
 
   deals

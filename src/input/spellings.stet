@@ -3,20 +3,39 @@
 
 import unicode
 import ../sheets { BadRow }
+import ../wholesaler { contract_kind, every_customer, every_product }
 
 // Whether a reader would take them for the same name.
 pub spec fn read_alike(a: Str, b: Str) -> Bool { unicode.name_key(a) == unicode.name_key(b) }
 
-// The names of one sort, such as "group", that have been read so far.
-pub type Spellings { sort: Text, by_key: Map<Text, Text> }
+// Each sort of name has one that's built in, whose spelling is settled before any file is read.
+pub table Sort | built_in: Str {
+  group        | every_customer
+  category     | every_product
+  kind         | contract_kind
+}
 
-// Each sort has a name that's built in, such as "everyone", which counts as read already.
-pub fn Spellings.new(sort: Str, built_in: Str) -> Spellings {
-  claim result.has(built_in)
+// Refuses another spelling of the built-in name, whether a row gives the name or refers to it.
+pub fn Sort.guard_built_in(self, name: Str) {
+  claim fails == (name != @built_in and read_alike(name, @built_in))
 
-  var by_key = Map<Text, Text>()
-  by_key[unicode.name_key(built_in)] = built_in
-  Spellings { sort, by_key }
+  if name != @built_in and unicode.name_key(name) == unicode.name_key(@built_in) {
+    fail @refusal(name, @built_in)
+  }
+}
+
+fn Sort.refusal(self, name: Str, first: Str) -> BadRow {
+  reason = "only in capitals, or in how an accent was typed"
+  BadRow { message: "{@name} \"{name}\" differs from \"{first}\" {reason}" }
+}
+
+// The names of one sort that the files have given so far.
+pub type Spellings { pub readonly sort: Sort, by_key: Map<Text, Text> }
+
+pub fn Spellings.new(sort: Sort) -> Spellings {
+  claim result.sort == sort
+
+  Spellings { sort, by_key: Map() }
 }
 
 pub spec fn Spellings.has(self, name: Str) -> Bool {
@@ -24,25 +43,25 @@ pub spec fn Spellings.has(self, name: Str) -> Bool {
 }
 
 pub fn Spellings.add(edit self, name: Str) {
-  claim if succeeds { @has(name) }
+  claim @sort == old @sort
+  claim if succeeds {
+    @has(name) and (name == @sort.built_in or not read_alike(name, @sort.built_in))
+  }
+
   claim every earlier: Text {
     if (old self).has(earlier) { @has(earlier) }
   }
 
+  @sort.guard_built_in(name)
   first = @by_key.get_or_insert(unicode.name_key(name), name)
-  if first != name { fail refusal(@sort, name, first) }
+  if first != name { fail @sort.refusal(name, first) }
 }
 
-// Refuses another spelling of the built-in name, where a row can only refer to names.
-pub fn check_against(sort: Str, name: Str, built_in: Str) {
-  claim fails == (name != built_in and read_alike(name, built_in))
+pub fn Spellings.contains(self, name: Str) -> Bool {
+  claim result == @has(name)
 
-  if name != built_in and unicode.name_key(name) == unicode.name_key(built_in) {
-    fail refusal(sort, name, built_in)
-  }
+  @by_key.get(unicode.name_key(name)) == name
 }
 
-fn refusal(sort: Str, name: Str, first: Str) -> BadRow {
-  reason = "only in capitals, or in how an accent was typed"
-  BadRow { message: "{sort} \"{name}\" differs from \"{first}\" {reason}" }
-}
+// In the order that they were added.
+pub fn Spellings.names(self) -> List<Text> { @by_key.values() }
