@@ -11,6 +11,9 @@ pub data BadSheet { problems: List<Text> }
 
 pub data BadRow { message: Text }
 
+// What's wrong with each bad line of a file, by its number.
+pub type Mistakes = Map<Int, Text>
+
 pub data Layout { file: Str, required: [Text], optional: [Text] }
 
 // Only has the cells that aren't blank.
@@ -21,7 +24,13 @@ const note_column = "note"
 
 // Goes on after a bad row, so that one run reports all of a file's problems.
 pub fn Layout.each_row(self, text: Str, handle: fn(Row) fails BadRow) {
-  var problems = List<Text>()
+  @refuse_any(@find_mistakes(text, handle))
+}
+
+// The first half of `each_row`, for a caller that finds more mistakes once all rows are read. It
+// only fails for a bad header.
+pub fn Layout.find_mistakes(self, text: Str, handle: fn(Row) fails BadRow) -> Mistakes {
+  var mistakes = Mistakes()
   {
     var reader = csv.named_reader(text, ',')
     reader.rename_columns(name => unicode.trim(name).lower_ascii())
@@ -29,16 +38,24 @@ pub fn Layout.each_row(self, text: Str, handle: fn(Row) fails BadRow) {
     while reader.next() {
       row = Row.new(reader.line, reader.names, reader.row)
       if row.cells.is_empty() { continue }
-      handle(row) catch bad { problems.push(@problem(row.line, bad.message)) }
+      handle(row) catch bad { mistakes[row.line] = bad.message }
     }
   } catch csv.ParseError(e) {
-    problems.push("{@file}: line {e.line}: {e.kind.message()}")
+    mistakes[e.line] = "{e.kind.message()}"
   }
 
-  if not problems.is_empty() { fail BadSheet { problems } }
+  mistakes
 }
 
-pub fn Layout.problem(self, line: Int, message: Str) -> Text { "{@file}: line {line}: {message}" }
+// Lists the mistakes in the file's order.
+pub fn Layout.refuse_any(self, mistakes: Mistakes) {
+  claim fails == not mistakes.is_empty()
+
+  if mistakes.is_empty() { return }
+  fail BadSheet {
+    problems: mistakes.keys().sorted().map(line => "{@file}: line {line}: {mistakes[line]}"),
+  }
+}
 
 // An unknown column is refused, since a misspelled minimum or date would otherwise widen a deal.
 fn Layout.check_columns(self, names: [Text]) {

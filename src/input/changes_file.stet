@@ -1,7 +1,7 @@
 // Reads changes.csv, and applies it to the catalog's figures.
 
 import ../changes { Adjustment, Change, Changes }
-import ../sheets { BadRow, BadSheet, Layout, Row }
+import ../sheets { BadRow, Layout, Row }
 import ../timelines { Timeline }
 import ../wholesaler { Product, Scope }
 import ./catalog_file { have_own_costs }
@@ -13,8 +13,6 @@ pub const layout = Layout {
   optional: ["product", "category", "list_price", "list_percent", "cost", "cost_percent"],
 }
 
-// Whether a row takes a figure out of range is only known once all of them are read. So the
-// mistakes are kept by line, to list both sorts in the file's order.
 pub fn read_changes(
   text: Str,
   names: Names,
@@ -35,15 +33,10 @@ pub fn read_changes(
   }
 
   var list_changes = Changes(:list_price), cost_changes = Changes(:cost)
-  var mistakes = Map<Int, Text>(), other_problems = List<Text>()
-  layout.each_row(text, row => {
-    add_changes(row, names, edit list_changes, edit cost_changes) catch bad {
-      mistakes[row.line] = bad.message
-    }
-  }) catch bad {
-    other_problems = bad.problems
-  }
+  var mistakes =
+    layout.find_mistakes(text, row => add_changes(row, names, edit list_changes, edit cost_changes))
 
+  // Whether a row takes a figure out of range is only known once all of them are read.
   out_of_range = changes.apply(list_changes, cost_changes, edit products, edit costs)
   for line, message in out_of_range {
     invariant every done, _ in out_of_range { _rest.has(done) or mistakes.has(done) }
@@ -52,9 +45,7 @@ pub fn read_changes(
   }
 
   prove out_of_range.keys().first() is not some(line) or mistakes.has(line)
-  problems =
-    mistakes.keys().sorted().map(line => layout.problem(line, mistakes[line])) + other_problems
-  if not problems.is_empty() { fail BadSheet { problems } }
+  layout.refuse_any(mistakes)
 }
 
 fn add_changes(row: Row, names: Names, edit list_changes: Changes, edit cost_changes: Changes) {
