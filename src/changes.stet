@@ -4,9 +4,9 @@ import ./money { Price, Rise }
 import ./timelines { Revision, Timeline, are_in_order, value_on }
 import ./wholesaler { Product, Scope }
 
-pub table Figure | title: Str {
-  list_price     | "list price"
-  cost           | "cost"
+pub table Figure | title: Str   | amount_column: Str | percent_column: Str {
+  list_price     | "list price" | "list_price"       | "list_percent"
+  cost           | "cost"       | "cost"             | "cost_percent"
 }
 
 pub type Adjustment = amount(Price) | percent(Rise)

@@ -1,6 +1,6 @@
 // Reads changes.csv, and applies it to the catalog's figures.
 
-import ../changes { Adjustment, Change, Changes }
+import ../changes { Adjustment, Change, Changes, Figure }
 import ../sheets { BadRow, Layout, Row }
 import ../timelines { Timeline }
 import ../wholesaler { Product, Scope }
@@ -51,8 +51,8 @@ pub fn read_changes(
 fn add_changes(row: Row, names: Names, edit list_changes: Changes, edit cost_changes: Changes) {
   scope = names.scope(row)
   day = row.day("from") else fail BadRow { message: "from is blank" }
-  list_price = adjustment_of(row, "list_price", "list_percent")
-  cost = adjustment_of(row, "cost", "cost_percent")
+  list_price = adjustment_of(row, :list_price)
+  cost = adjustment_of(row, :cost)
   if list_price is none and cost is none {
     fail BadRow { message: "fill in list_price or list_percent or cost or cost_percent" }
   }
@@ -65,12 +65,12 @@ fn add_changes(row: Row, names: Names, edit list_changes: Changes, edit cost_cha
   if cost is some(adjustment) { cost_changes.add(scope, day, Change { line, adjustment }) }
 }
 
-fn adjustment_of(row: Row, amount_column: Str, percent_column: Str) -> Adjustment? {
-  column = try row.choice([amount_column, percent_column])
-  match column {
-    "list_price" => :amount(row.positive_amount(column))
-    "cost" => :amount(row.amount(column))
-    else => :percent(row.rise(column))
+fn adjustment_of(row: Row, figure: Figure) -> Adjustment? {
+  column = try row.choice([figure.amount_column, figure.percent_column])
+  if column == figure.percent_column { return :percent(row.rise(column)) }
+  match figure {
+    :list_price => :amount(row.positive_amount(column))
+    :cost => :amount(row.amount(column))
   }
 }
 
