@@ -4,18 +4,14 @@ import unicode
 import ../pricing { Combination }
 import ../sheets { BadSheet, Layout }
 import ../wholesaler { Deal, contract_kind }
-import ./spellings { Spellings, read_alike }
+import ./spellings { Spellings }
 
 pub const layout = Layout { file: "combinations.csv", required: ["kinds"], optional: [] }
 
 spec fn has_kinds(all_kinds: Spellings, combinations: [Combination]) -> Bool {
   all_kinds.sort is :kind and every combination in combinations {
-    every kind in combination.kinds { is_settled(kind, all_kinds) }
+    every kind in combination.kinds { all_kinds.has(kind) }
   }
-}
-
-spec fn is_settled(kind: Str, all_kinds: Spellings) -> Bool {
-  all_kinds.has(kind) and (kind == contract_kind or not read_alike(kind, contract_kind))
 }
 
 // Returns the combinations, and all of the kinds that they have.
@@ -38,7 +34,7 @@ pub fn read_combinations(text: Str) -> (List<Combination>, Spellings) {
     if Set.of(kinds).size < kinds.size { fail row.refusal("kinds", "has the same kind twice") }
     for at, kind in kinds {
       invariant has_kinds(all_kinds, combinations)
-      invariant every seen in kinds[..at] { is_settled(seen, all_kinds) }
+      invariant every seen in kinds[..at] { all_kinds.has(seen) }
 
       all_kinds.add(kind)
     }

@@ -31,6 +31,9 @@ fn Sort.refusal(self, name: Str, first: Str) -> BadRow {
 
 // The names of one sort that the files have given so far.
 pub type Spellings { pub readonly sort: Sort, by_key: Map<Text, Text> }
+  claim every _, name in @by_key {
+    name == @sort.built_in or not read_alike(name, @sort.built_in)
+  }
 
 pub fn Spellings.new(sort: Sort) -> Spellings {
   claim result.sort == sort
@@ -44,17 +47,18 @@ pub spec fn Spellings.has(self, name: Str) -> Bool {
 
 pub fn Spellings.add(edit self, name: Str) {
   claim @sort == old @sort
-  claim if succeeds {
-    @has(name) and (name == @sort.built_in or not read_alike(name, @sort.built_in))
-  }
-
+  claim if succeeds { @has(name) }
   claim every earlier: Text {
     if (old self).has(earlier) { @has(earlier) }
   }
 
-  @sort.guard_built_in(name)
-  first = @by_key.get_or_insert(unicode.name_key(name), name)
-  if first != name { fail @sort.refusal(name, first) }
+  key = unicode.name_key(name)
+  if @by_key.get(key) is some(first) {
+    if first != name { fail @sort.refusal(name, first) }
+  } else {
+    @sort.guard_built_in(name)
+    @by_key[key] = name
+  }
 }
 
 pub fn Spellings.contains(self, name: Str) -> Bool {
