@@ -40,6 +40,7 @@ pub fn read<E>(is_there: fn(Str) -> Bool fails E, contents: fn(Str) -> Text fail
 
   deals = read_contracts(contents(deal_files.contracts_layout.file), names)
     + read_discounts(contents(deal_files.discounts_layout.file), names, all_kinds)
+  proof known_deals_reach_all(deals, names, products, customers)
   check_kinds_are_used(all_kinds, deals)
   if is_there(changes_file.layout.file) {
     read_changes(contents(changes_file.layout.file), names, edit products, edit costs)
@@ -65,6 +66,20 @@ spec fn reaches_whole_category(deal: Deal, products: [Product]) -> Bool {
     seems_in = read_alike(named, "everything")
       or (product.category is some(category) and read_alike(category, named))
     if seems_in { wholesaler.is_about(deal, product) }
+  }
+}
+
+proof fn known_deals_reach_all(
+  deals: [Deal],
+  names: Names,
+  products: [Product],
+  customers: [Customer],
+) {
+  require names.are_from(products, customers), every deal in deals { names.knows(deal) }
+  require customers_file.groups_have_one_spelling(customers)
+  require catalog_file.categories_have_one_spelling(products)
+  claim every deal in deals {
+    reaches_whole_group(deal, customers) and reaches_whole_category(deal, products)
   }
 }
 

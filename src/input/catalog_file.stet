@@ -17,7 +17,7 @@ pub spec fn have_own_costs(products: [Product], costs: Map<Text, Timeline>) -> B
     and every product in products { costs.has(product.code) }
 }
 
-spec fn categories_have_one_spelling(products: [Product]) -> Bool {
+pub spec fn categories_have_one_spelling(products: [Product]) -> Bool {
   every product in products {
     every other in products {
       if product.category is some(a) and other.category is some(b) {

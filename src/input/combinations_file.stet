@@ -9,7 +9,7 @@ import ./spellings { Spellings }
 pub const layout = Layout { file: "combinations.csv", required: ["kinds"], optional: [] }
 
 spec fn has_kinds(all_kinds: Spellings, combinations: [Combination]) -> Bool {
-  all_kinds.sort is :kind and every combination in combinations {
+  all_kinds.sort is :kind and all_kinds.is_guarded() and every combination in combinations {
     every kind in combination.kinds { all_kinds.has(kind) }
   }
 }

@@ -25,7 +25,7 @@ pub spec fn have_short_ids(customers: [Customer]) -> Bool {
   every customer in customers { customer.id.size <= 200 }
 }
 
-spec fn groups_have_one_spelling(customers: [Customer]) -> Bool {
+pub spec fn groups_have_one_spelling(customers: [Customer]) -> Bool {
   every customer in customers {
     every other in customers {
       every a in customer.groups {

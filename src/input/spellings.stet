@@ -31,12 +31,9 @@ fn Sort.refusal(self, name: Str, first: Str) -> BadRow {
 
 // The names of one sort that the files have given so far.
 pub type Spellings { pub readonly sort: Sort, by_key: Map<Text, Text> }
-  claim every _, name in @by_key {
-    name == @sort.built_in or not read_alike(name, @sort.built_in)
-  }
 
 pub fn Spellings.new(sort: Sort) -> Spellings {
-  claim result.sort == sort
+  claim result.sort == sort and result.is_guarded()
 
   Spellings { sort, by_key: Map() }
 }
@@ -45,8 +42,16 @@ pub spec fn Spellings.has(self, name: Str) -> Bool {
   @by_key.get(unicode.name_key(name)) is some(first) and first == name
 }
 
+// None of the names is another spelling of the built-in one.
+pub spec fn Spellings.is_guarded(self) -> Bool {
+  every _, name in @by_key {
+    name == @sort.built_in or not read_alike(name, @sort.built_in)
+  }
+}
+
 pub fn Spellings.add(edit self, name: Str) {
   claim @sort == old @sort
+  claim if (old self).is_guarded() { @is_guarded() }
   claim if succeeds { @has(name) }
   claim every earlier: Text {
     if (old self).has(earlier) { @has(earlier) }
