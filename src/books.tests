@@ -1,47 +1,11 @@
 import ./offers { Effect }
-import ./samples { span }
-import ./timelines { Timeline }
-import ./wholesaler { Customer, Deal, Deals, Wholesaler }
+import ./samples { ann, deal, product, span }
 
 // A book for days 1 to 30, with one deal that starts on day 10 and at 5 cases.
 fn book_with(effect: Effect, last_day: Int = 30) -> Book {
-  ann = Customer { id: "ann", name: "Ann's", groups: [] }
-  products: List<Product> = [
-    Product {
-      code: "RICE",
-      name: "Rice",
-      category: none,
-      case_size: 6,
-      list_price: Timeline(30.00),
-    },
-    Product {
-      code: "SALT",
-      name: "Salt",
-      category: none,
-      case_size: 12,
-      list_price: Timeline(4.00),
-    },
-  ]
-
-  deal = Deal {
-    id: "P1",
-    kind: "promotion",
-    audience: :everyone,
-    scope: :everything,
-    days: span(10, 99),
-    minimum: :cases(5),
-    effect,
-  }
-
-  wholesaler = Wholesaler {
-    products,
-    costs: Map(),
-    customers: [ann],
-    deals: Deals([deal]),
-    combinations: [],
-  }
-
-  Book.new(wholesaler.account(ann), span(1, last_day))
+  products = [product("RICE", 30.00), product("SALT", 4.00)]
+  promotion = deal("P1", effect: effect, minimum: :cases(5), days: span(10, 99))
+  samples.book(ann, products, [promotion], span(1, last_day))
 }
 
 test "a book has a ladder for each product, in the catalog's order" {

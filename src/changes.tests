@@ -1,4 +1,4 @@
-import ./samples { span }
+import ./samples { product, span }
 
 // The figure of beans, in cans, on days 1 to 30, and then the positions of the refused changes.
 fn outcome_of(
@@ -6,20 +6,12 @@ fn outcome_of(
   rows: [(Scope, Int, Adjustment)],
   figure: Figure = :list_price,
 ) -> Text {
-  beans = Product {
-    code: "BEANS",
-    name: "Beans",
-    category: "cans",
-    case_size: 12,
-    list_price: Timeline(first),
-  }
-
   var changes = Changes(figure)
   for line, (scope, day, adjustment) in rows {
     changes.add(scope, day, Change { line, adjustment })
   }
 
-  outcome = changes.outcome(beans, first)
+  outcome = changes.outcome(product("BEANS", first, "cans"), first)
   stretches = outcome.timeline.during(span(1, 30)).map(run => "{run.span.first}: {run.value}")
   (stretches + outcome.refused.map(change => "refused {change.line}")).join(", ")
 }

@@ -1,36 +1,11 @@
-import ./samples { span }
-import ./timelines { Timeline }
-import ./wholesaler { Customer, Deal, Deals, Product, Wholesaler }
+import ./samples { ann, deal, product, span }
+import ./wholesaler { Customer, Product }
 
 test "a page has a row for each step, and escapes names" {
-  shop = Customer { id: "ann", name: "Ann <&> Bo", groups: [] }
-  product = Product {
-    code: "RICE",
-    name: "<i>Rice",
-    category: none,
-    case_size: 6,
-    list_price: Timeline(30.00),
-  }
-
-  deal = Deal {
-    id: "P1",
-    kind: "promotion",
-    audience: :everyone,
-    scope: :everything,
-    days: span(10, 99),
-    minimum: :cases(5),
-    effect: :percent_off(10),
-  }
-
-  wholesaler = Wholesaler {
-    products: [product],
-    costs: Map(),
-    customers: [shop],
-    deals: Deals([deal]),
-    combinations: [],
-  }
-
-  html = page(Book.new(wholesaler.account(shop), span(0, 30)))
+  shop = Customer { ..ann, name: "Ann <&> Bo" }
+  rice = Product { ..product("RICE", 30.00), name: "<i>Rice" }
+  promotion = deal("P1", effect: :percent_off(10), minimum: :cases(5), days: span(10, 99))
+  html = page(samples.book(shop, [rice], [promotion], span(0, 30)))
 
   expect html.text().contains("<h1>Price book for Ann &lt;&amp;&gt; Bo (ann)</h1>")
   expect html.text().contains("""

@@ -1,5 +1,4 @@
-import ./samples { span, timeline }
-import ./wholesaler { Customer, Deal, Deals, Product, Wholesaler }
+import ./samples { ann, deal, product, span, timeline }
 
 test "a percentage that's halfway is rounded away from zero" {
   expect Margin.new(20.00, 19.99).percent == 0.1
@@ -9,25 +8,11 @@ test "a percentage that's halfway is rounded away from zero" {
 
 // Both products list at 20.00, and are 18.00 for 5 or more cases on the book's last day.
 fn count_with(rice_cost: Price, salt_cost: Price, rice_revisions: [(Int, Price)] = []) -> Int {
-  ann = Customer { id: "ann", name: "Ann's", groups: [] }
-  products = ["RICE", "SALT"].map(code => {
-    Product { code, name: code, category: none, case_size: 6, list_price: Timeline(20.00) }
-  })
-
-  deal = Deal {
-    id: "P1",
-    kind: "promotion",
-    audience: :everyone,
-    scope: :everything,
-    days: span(30, 99),
-    minimum: :cases(5),
-    effect: :percent_off(10),
-  }
-
+  products = [product("RICE", 20.00), product("SALT", 20.00)]
+  promotion = deal("P1", effect: :percent_off(10), minimum: :cases(5), days: span(30, 99))
   costs: Map<Text, Timeline> =
     Map.of_pairs([("SALT", Timeline(salt_cost)), ("RICE", timeline(rice_cost, rice_revisions))])
-  seller = Wholesaler { products, costs, customers: [ann], deals: Deals([deal]), combinations: [] }
-  count_products_below_cost(Book.new(seller.account(ann), span(1, 30)), costs)
+  count_products_below_cost(samples.book(ann, products, [promotion], span(1, 30)), costs)
 }
 
 test "a product counts once, however many of its prices are below cost" {
