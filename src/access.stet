@@ -3,6 +3,11 @@
 // `file_trees.save_tree_with` builds a tree out of sight, and renames it over the folder, so that
 // it appears whole. That would lose the folder's group, mode and access lists, so they're given to
 // the tree while it's being built.
+//
+// Careful: std doesn't hand out that tree, so `open_unfinished_tree` finds it by how std lays it
+// out inside. That isn't promised, and the ports that it uses are experimental. Check it whenever
+// Stet is updated, by running runs/saving.tests and test/access.py. If the tree can't be found,
+// every empty folder is refused, though a new one still works.
 
 import file_details
 import io
@@ -30,6 +35,10 @@ fn Access.of(folder: OpenFile) -> Access {
 // Someone who may enter a folder but not list it could still guess the names of the books.
 fn may_only_enter(rights: Int) -> Bool { rights & 0o5 == 0o1 }
 
+// The tree gets the folder's mode while it's still empty. Its owner then has to list it, enter it
+// and write in it, to fill it, to move it into place, or to remove it after a failure.
+fn Access.lets_owner_fill(self) -> Bool { @mode & 0o700 == 0o700 }
+
 // After a header of 4 bytes, each entry of a list has 8, and the third holds its rights.
 fn Access.lists_one_who_may_only_enter(self) -> Bool {
   list = @lists.get("system.posix_acl_access") else return false
@@ -39,7 +48,7 @@ fn Access.lists_one_who_may_only_enter(self) -> Bool {
 // Call this before anything is added to the tree that's being saved at `out`, so that its files
 // inherit what they would in the folder. Returns that tree, or none if there's no folder yet.
 pub fn pass_on(out: Path) -> OpenFile? fails NotKept {
-  // Neither this nor `confirm` adds, writes or removes a file.
+  // Neither this nor `confirm_and_restrict` adds, writes or removes a file.
   claim never uses files except [
     files.read,
     open_in,
@@ -51,7 +60,7 @@ pub fn pass_on(out: Path) -> OpenFile? fails NotKept {
   {
     folder = try open_if_any(out)
     wanted = Access.of(folder)
-    if wanted.mode & 0o700 != 0o700 or wanted.lists_one_who_may_only_enter() { fail NotKept {} }
+    if not wanted.lets_owner_fill() or wanted.lists_one_who_may_only_enter() { fail NotKept {} }
 
     tree = open_unfinished_tree(out)
     if not file_details.copy_permissions(folder, tree) { fail NotKept {} }
@@ -71,9 +80,10 @@ pub fn pass_on(out: Path) -> OpenFile? fails NotKept {
   }
 }
 
-// Call this once the tree is filled, with what `pass_on` returned. It looks at the folder again,
-// which may have been made or changed meanwhile.
-pub fn confirm(out: Path, tree: OpenFile?) fails NotKept {
+// Call this once the tree is filled, with what `pass_on` returned. It confirms that the tree still
+// matches the folder, which may have been made or changed meanwhile, and then restricts the folders
+// inside the tree.
+pub fn confirm_and_restrict(out: Path, tree: OpenFile?) fails NotKept {
   claim never uses files except [files.read, open_in, file_details.copy_permissions]
 
   {
@@ -81,17 +91,21 @@ pub fn confirm(out: Path, tree: OpenFile?) fails NotKept {
     top = tree else fail NotKept {}
     wanted = Access.of(folder)
     if Access.of(top) != wanted { fail NotKept {} }
-
-    // Those who may only enter the folder are stopped at the ones inside it.
-    group_bits = if may_only_enter(wanted.mode >> 3) { 0 } else { 0o070 }
-    other_bits = if may_only_enter(wanted.mode) { 0 } else { 0o007 }
-    mask = 0o700 | group_bits | other_bits
-    if mask == 0o777 { return }
-    for inner in open_subfolders(top) {
-      if not file_details.copy_permissions(folder, inner, mask) { fail NotKept {} }
-    }
+    restrict_inner_folders(top, folder, wanted.mode)
   } catch io.Error(_) {
     fail NotKept {}
+  }
+}
+
+// Those whom the folder's mode lets only enter it are stopped at the ones inside the tree. Those
+// get the folder's permissions, less all of that group's or of everyone else's.
+fn restrict_inner_folders(tree: OpenFile, folder: OpenFile, mode: Int) {
+  group_bits = if may_only_enter(mode >> 3) { 0 } else { 0o070 }
+  other_bits = if may_only_enter(mode) { 0 } else { 0o007 }
+  mask = 0o700 | group_bits | other_bits
+  if mask == 0o777 { return }
+  for inner in open_subfolders(tree) {
+    if not file_details.copy_permissions(folder, inner, mask) { fail NotKept {} }
   }
 }
 
@@ -100,8 +114,9 @@ fn open_if_any(path: Path) -> OpenFile? {
   io.Folder.open_to_read(path).into_handle()
 }
 
-// The tree is the one folder in .partial-tree-of-NAME, beside `out`, and is still empty. If a save
-// can't remove what an earlier one left there, it makes another of that name inside.
+// This depends on how std works inside. The tree is the one folder in .partial-tree-of-NAME, beside
+// `out`, and is still empty. If a save can't remove what an earlier one left there, it makes
+// another of that name inside.
 fn open_unfinished_tree(out: Path) -> OpenFile {
   name = out.name() else fail NotKept {}
   stage_name = ".partial-tree-of-".bytes + name.bytes

@@ -11,7 +11,7 @@ test "a folder that's made or changed during a save isn't replaced" {
     tree = pass_on("books")
     io.make_folders("books")
     file_details.chmod("books", 0o700)
-    confirm("books", tree)
+    confirm_and_restrict("books", tree)
   }) fails NotKept {}
 
   expect file_details.metadata("books", follow: false)?.mode == 0o700

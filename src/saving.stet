@@ -33,7 +33,7 @@ pub fn write_books(
     file_trees.save_tree_with,
     add_page,
     access.pass_on,
-    access.confirm,
+    access.confirm_and_restrict,
   ]
   claim before add_page(_, name, page) {
     any customer in customers {
@@ -53,7 +53,7 @@ pub fn write_books(
   }
 
   // The books are only saved once their folder is known to let in the same people as `out` does.
-  claim if succeeds { access.confirm returned _ }
+  claim if succeeds { access.confirm_and_restrict returned _ }
 
   // The data is only blamed if a book was refused.
   claim if fails :bad_input(_) { Book.new failed _ }
@@ -88,7 +88,7 @@ pub fn write_books(
       losses.push(margins.count_products_below_cost(book, seller.costs))
     }
 
-    access.confirm(out.path(), replacement)
+    access.confirm_and_restrict(out.path(), replacement)
   }) catch failure {
     reason: Text = match failure {
       Failure(refusal) => fail refusal

@@ -112,6 +112,18 @@ test "a folder that can't be kept as it is gets no books, and a new one inside i
   })
 }
 
+test "an empty folder that its owner can't write in is refused" with scenarios {
+  with_files(example, () => {
+    make_out_with(0o550, staff)
+    expect run_command("{first_quarter} --out out") == CommandResult {
+      exit_code: 3,
+      stderr: "can't write out: its group, mode and access list can't be kept. Give --out a new folder inside it\n",
+    }
+
+    expect mode_and_group("out") == (0o550, staff) and page_count() == 0
+  })
+}
+
 test "whatever fails, there are all of the books or none" with scenarios {
   with_files(example, () => check_all_or_nothing("{first_quarter} --out out"))
 }
