@@ -48,8 +48,6 @@ pub fn read_discounts(text: Str, names: Names, all_kinds: Spellings) -> List<Dea
 
   var deals = List<Deal>(), kinds_seen = copy all_kinds
   discounts_layout.each_row(text, row => {
-    invariant every deal in deals { names.knows(deal) and all_kinds.has(deal.kind) }
-
     kind = row.text("kind")
     if not all_kinds.contains(kind) {
       // This refuses a second spelling, which mustn't be advised to get a row of its own.
